@@ -1,0 +1,22 @@
+# Notes
+
+## Open questions
+The spec leaves these open. Each has the answer that the program uses today.
+
+- **What does practice do to a section?** One try in ten, taken evenly from finishes and failures, becomes the section's best recorded time. The section that helps most is the one where that saves the most expected time, with the cutoffs worked out afresh. Practice never invents a faster time than was recorded, so a section that's slow but steady gains nothing.
+- **What does a failure cost?** It ends the run, and the player says how many frames into the section it came. A mistake that the run survives is just a slow finish.
+- **Can a player reset in the middle of a section?** No. The advice is for checkpoints, so a section is played until it's finished or failed, even the last.
+- **Does the restart delay count as play?** Yes. It's paid after every reset, failure and finish that's too slow, but not before the first attempt.
+
+## Rules that must always hold
+1. Tying my target never counts as beating it.
+2. If I'm told to continue at some time, I'm told to continue at any faster one.
+3. I'm told that my target can't be beaten exactly when no choice of my recorded times beats it.
+4. No other way of resetting gets me a personal best in less expected time.
+5. I'm never told to continue a run that my best times can't save, or to reset one that matches them.
+6. Rounding never changes the advice: times are whole frames, and probabilities are exact.
+7. No section would repay my practice more than the one that I'm told to practice.
+
+## Other rules
+- Where continuing and resetting are exactly as good, the advice is to continue.
+- A cutoff is the last frame that's worth continuing from, even if no recorded times add up to it.
