@@ -1,0 +1,46 @@
+// The sections of a run as they went in practice, and whether they can beat a target.
+
+pub type Frames = Int where it >= 0, "can't be negative"
+pub type FinishTime = Int where it >= 1
+
+// Every recorded try at a section is taken to be equally likely.
+pub data Section {
+  name: Text,
+  finishes: List<FinishTime>,
+  failures: List<Frames> = [],  // how long each failed try lasted
+}
+
+pub type Unbeatable = never_finished(section: Text) | too_slow(sum_of_best: Int)
+
+// Whether `times` has one recorded finish from each section.
+pub spec fn is_possible_run(sections: [Section], times: [FinishTime]) -> Bool {
+  times.size == sections.size and every i in 0..times.size { sections[i].finishes.has(times[i]) }
+}
+
+// Whether `times` has the fastest finish from each section.
+pub spec fn is_best_run(sections: [Section], times: [FinishTime]) -> Bool {
+  is_possible_run(sections, times) and every i in 0..times.size {
+    every time in sections[i].finishes { times[i] <= time }
+  }
+}
+
+// Returns each section's best time, or fails if even those don't beat the target.
+pub fn winning_run(sections: [Section], target: Frames) -> List<FinishTime> {
+  claim if succeeds { is_best_run(sections, result) and result.sum() < target }
+
+  // Nobody is talked out of a target that they could beat.
+  claim if fails {
+    every times: List<FinishTime> {
+      if is_possible_run(sections, times) { times.sum() >= target }
+    }
+  }
+
+  var bests = List<FinishTime>()
+  for section in sections {
+    best = section.finishes.min() else fail Unbeatable.never_finished(section.name)
+    bests.push(best)
+  }
+
+  if bests.sum() >= target { fail Unbeatable.too_slow(bests.sum()) }
+  bests
+}
