@@ -7,6 +7,10 @@ pub type Positive = Int where it >= 1
 // Always in lowest terms, so `==` compares values.
 pub data Fraction { numerator: Nat, denominator: Nat } where not denominator.is_zero()
 
+// A Fraction for each whole time, which never rises as the time grows. It stays in Go, and is
+// changed all at once, since a call for each time would cost far more than the arithmetic.
+pub foreign type Curve
+
 pub port Exact {
   ratio(numerator: Whole, denominator: Positive) readonly -> Fraction
   add(a: Fraction, b: Fraction) readonly -> Fraction
@@ -16,4 +20,13 @@ pub port Exact {
     require not b.numerator.is_zero()
 
   is_less(a: Fraction, b: Fraction) readonly -> Bool
+
+  Curve.constant(value: Whole) -> Curve
+  Curve.at(self, time: Whole) readonly -> Fraction
+
+  // Makes the curve 0 at every time after `last`.
+  Curve.zero_after(edit self, last: Whole)
+
+  // Replaces f(time) by (extra + the sum of f(time + offset) for each offset) / divisor.
+  Curve.average_ahead(edit self, offsets: [Whole], extra: Whole, divisor: Positive)
 }

@@ -13,3 +13,49 @@ test "a difference that a float would lose is kept" {
   tiny = Fraction { numerator: Nat.from_u64(1), denominator: Nat.from_u64(10).pow(400) }
   expect Exact.is_less(one, Exact.add(one, tiny))
 }
+
+// No change below reaches past the horizon, so a curve is constant from there on.
+const horizon = 700
+
+type Time = Int where 0 <= it < horizon
+type Offsets = List<Time> where it.size <= 4
+type Change = zero_after(Time) | average_ahead(Offsets, extra: Whole, divisor: Positive)
+type Changes = List<Change> where it.size <= 8
+
+test "a curve agrees with a list of its values" (start: Whole, changes: Changes) {
+  var curve = Curve.constant(start)
+  var numerators = List.filled(horizon + 1, Nat.from_u64(u64(start)))
+  var denominator = Nat.from_u64(1)
+  for change in [Change.zero_after(horizon - 1)] + changes {
+    match change {
+      :zero_after(last) => {
+        curve.zero_after(last)
+        for time in last + 1..=horizon { numerators[time] = Nat.zero() }
+      }
+      :average_ahead(offsets, extra, divisor) => {
+        curve.average_ahead(offsets.map(offset => Whole(offset)), extra, divisor)
+        denominator = denominator.mul(Nat.from_u64(u64(divisor)))
+        for time in 0..=horizon {
+          var sum = Nat.from_u64(u64(extra))
+          for offset in offsets { sum = sum.add(numerators[min(time + offset, horizon)]) }
+          numerators[time] = sum
+        }
+      }
+    }
+  }
+
+  for time, numerator in numerators {
+    value = curve.at(time)
+    expect value.numerator.mul(denominator) == numerator.mul(value.denominator)
+  }
+}
+
+test "a curve can span every time that an Int holds" {
+  end = Int.max_value()
+  var curve = Curve.constant(1)
+  curve.zero_after(end)
+  curve.average_ahead([0, 1, end], 0, 3)
+  expect curve.at(0) == Exact.ratio(3, 3)
+  expect curve.at(1) == Exact.ratio(2, 3) and curve.at(end - 1) == Exact.ratio(2, 3)
+  expect curve.at(end) == Exact.ratio(1, 3)
+}
