@@ -19,6 +19,7 @@ func Ratio(numerator, denominator Int) Fraction {
 }
 
 func Add(a, b Fraction) Fraction      { return fractionOf(new(big.Rat).Add(a.rat(), b.rat())) }
+func Subtract(a, b Fraction) Fraction { return fractionOf(new(big.Rat).Sub(a.rat(), b.rat())) }
 func Multiply(a, b Fraction) Fraction { return fractionOf(new(big.Rat).Mul(a.rat(), b.rat())) }
 func Divide(a, b Fraction) Fraction   { return fractionOf(new(big.Rat).Quo(a.rat(), b.rat())) }
 func IsLess(a, b Fraction) bool       { return a.rat().Cmp(b.rat()) < 0 }
@@ -70,6 +71,6 @@ func (c *Curve) AverageAhead(offsets []Int, extra, divisor Int) {
 
 	c.drops = drops
 	c.floor.Mul(&c.floor, big.NewInt(int64(len(offsets))))
-	c.floor.Add(&c.floor, big.NewInt(int64(extra)))
+	c.floor.Add(&c.floor, new(big.Int).Mul(&c.denominator, big.NewInt(int64(extra))))
 	c.denominator.Mul(&c.denominator, big.NewInt(int64(divisor)))
 }

@@ -14,6 +14,7 @@ pub foreign type Curve
 pub port Exact {
   ratio(numerator: Whole, denominator: Positive) readonly -> Fraction
   add(a: Fraction, b: Fraction) readonly -> Fraction
+  subtract(a: Fraction, b: Fraction) readonly -> Fraction  // b mustn't be more than a
   multiply(a: Fraction, b: Fraction) readonly -> Fraction
 
   divide(a: Fraction, b: Fraction) readonly -> Fraction

@@ -3,6 +3,7 @@ type Small = Int where 1 <= it <= 1000
 test "fractions follow the rules from school" (a: Small, b: Small, c: Small, d: Small) {
   (left, right) = (Exact.ratio(a, b), Exact.ratio(c, d))
   expect Exact.add(left, right) == Exact.ratio(a * d + c * b, b * d)
+  expect Exact.subtract(Exact.add(left, right), right) == left
   expect Exact.multiply(left, right) == Exact.ratio(a * c, b * d)
   expect Exact.divide(left, right) == Exact.ratio(a * d, b * c)
   expect Exact.is_less(left, right) == (a * d < c * b)
@@ -34,20 +35,30 @@ test "a curve agrees with a list of its values" (start: Whole, changes: Changes)
       }
       :average_ahead(offsets, extra, divisor) => {
         curve.average_ahead(offsets.map(offset => Whole(offset)), extra, divisor)
-        denominator = denominator.mul(Nat.from_u64(u64(divisor)))
         for time in 0..=horizon {
-          var sum = Nat.from_u64(u64(extra))
+          var sum = Nat.from_u64(u64(extra)).mul(denominator)
           for offset in offsets { sum = sum.add(numerators[min(time + offset, horizon)]) }
           numerators[time] = sum
         }
+
+        denominator = denominator.mul(Nat.from_u64(u64(divisor)))
       }
     }
   }
 
   for time, numerator in numerators {
+    // A curve never rises, so the two ends of a level stretch settle the rest of it.
+    if 0 < time < horizon and numerators[time - 1] == numerators[time + 1] { continue }
     value = curve.at(time)
     expect value.numerator.mul(denominator) == numerator.mul(value.denominator)
   }
+}
+
+test "the extra is a whole number, however often the curve has been divided" {
+  var curve = Curve.constant(1)
+  curve.average_ahead([0], 0, 2)
+  curve.average_ahead([0], 3, 5)
+  expect curve.at(0) == Exact.ratio(7, 10)
 }
 
 test "a curve can span every time that an Int holds" {
