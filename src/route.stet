@@ -10,6 +10,8 @@ pub data Section {
   failures: List<Frames> = [],  // how long each failed try lasted
 }
 
+pub fn Section.tries(self) -> Int { @finishes.size + @failures.size }
+
 pub type Unbeatable = never_finished(section: Text) | too_slow(sum_of_best: Int)
 
 // Whether `times` has one recorded finish from each section.
@@ -24,16 +26,16 @@ pub spec fn is_best_run(sections: [Section], times: [FinishTime]) -> Bool {
   }
 }
 
+pub spec fn is_unbeatable(sections: [Section], target: Int) -> Bool {
+  every times: List<FinishTime> {
+    if is_possible_run(sections, times) { times.sum() >= target }
+  }
+}
+
 // Returns each section's best time, or fails if even those don't beat the target.
 pub fn winning_run(sections: [Section], target: Frames) -> List<FinishTime> {
   claim if succeeds { is_best_run(sections, result) and result.sum() < target }
-
-  // Nobody is talked out of a target that they could beat.
-  claim if fails {
-    every times: List<FinishTime> {
-      if is_possible_run(sections, times) { times.sum() >= target }
-    }
-  }
+  claim if fails { is_unbeatable(sections, target) }
 
   var bests = List<FinishTime>()
   for section in sections {
