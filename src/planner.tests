@@ -1,3 +1,6 @@
+import random
+import ./model { Ratio }
+
 const coin_toss = Section { name: "Coin toss", finishes: [10, 20] }
 
 test "a run that can only tie is reset" {
@@ -30,4 +33,57 @@ test "a failure costs the frames that it took, and a restart" {
   boss = Section { name: "Boss", finishes: [50], failures: [10, 30] }
   plan = best_plan([boss], Goal { target: 51, restart_delay: 7 })
   expect plan.chance == Exact.ratio(1, 3) and plan.expected_frames == Exact.ratio(104, 1)
+}
+
+fn check_against_model(sections: [Section], goal: Goal) {
+  least = model.least_expected(sections, goal.target, goal.restart_delay) else {
+    expect best_plan(sections, goal) fails route.Unbeatable(_)
+    return
+  }
+
+  plan = best_plan(sections, goal)
+  expect least.equals(plan.expected_frames)
+
+  // The advice is right at every frame, even those that no recorded times add up to.
+  reset = Ratio { ..least, top: least.top + goal.restart_delay * least.bottom }
+  for done in 1..sections.size {
+    for elapsed in 0..=goal.target {
+      onward = model.cost_to_continue(sections[done..], elapsed, goal.target, reset)
+      expect reset.is_less(onward) == (elapsed > plan.cutoffs[done - 1])
+    }
+  }
+
+  expect plan.cutoffs.last() == goal.target - 1
+}
+
+type Small = Int where 0 <= it <= 30
+
+test "no way of resetting is quicker" (tries: model.Route, target: Small, restart_delay: Small) {
+  check_against_model(model.sections(tries), Goal { target, restart_delay })
+}
+
+// Generated routes are often hopeless or certain. These have close targets and long sections, so
+// that it often pays to reset a run that could still win.
+test "no way of resetting is quicker when the choice is close" {
+  var rng = random.new(1), early_resets = 0
+  for _ in 0..150 {
+    var sections = List<Section>()
+    for finish_count in [3, 2, 4] {
+      base = 1 + rng.below(200)
+      sections.push(Section {
+        name: "",
+        finishes: List.filled_by(finish_count, _ => FinishTime(base + rng.below(40))),
+        failures: List.filled_by(rng.below(3), _ => Frames(rng.below(base))),
+      })
+    }
+
+    bests = route.winning_run(sections, Int.max_value())
+    goal = Goal { target: bests.sum() + 1 + rng.below(60), restart_delay: rng.below(40) }
+    check_against_model(sections, goal)
+    if best_plan(sections, goal).cutoffs[0] + bests[1..].sum() < goal.target - 1 {
+      early_resets += 1
+    }
+  }
+
+  expect early_resets >= 50
 }

@@ -1,0 +1,112 @@
+// A slow, obvious model for tiny routes. It plays out every run under every way of resetting, and
+// uses neither the planner nor Go.
+import ./exact { Fraction }
+import ./route { Section }
+
+pub type Length = Int where 1 <= it <= 9
+pub type Outcome = Int where 0 <= it <= 3  // Most tries finish, so that most routes can be won.
+pub data Try { frames: Length, outcome: Outcome }
+pub type Tries = List<Try> where 1 <= it.size <= 3
+pub type Route = List<Tries> where 1 <= it.size <= 3
+
+pub fn Try.is_failure(self) -> Bool { @outcome == 3 }
+
+pub fn sections(route: Route) -> List<Section> {
+  var all = List<Section>()
+  for i, tries in route {
+    var section = Section { name: "S{i}", finishes: [] }
+    for one in tries {
+      if one.is_failure() {
+        section.failures.push(one.frames)
+      } else {
+        section.finishes.push(one.frames)
+      }
+    }
+
+    all.push(section)
+  }
+
+  all
+}
+
+pub data Ratio { top: Int, bottom: Int }
+
+pub fn Ratio.is_less(self, other: Ratio) -> Bool { @top * other.bottom < other.top * @bottom }
+
+pub fn Ratio.equals(self, fraction: Fraction) -> Bool {
+  common = @top.gcd(@bottom)
+  "{@top / common}/{@bottom / common}" == "{fraction.numerator}/{fraction.denominator}"
+}
+
+// Tries every way of deciding from the sections so far, whether or not it's a cutoff. Returns none
+// if no run beats the target.
+pub fn least_expected(route: [Section], target: Int, delay: Int) -> Ratio? {
+  var histories = List<List<Int>>(), latest: List<List<Int>> = [[]]
+  for section in route[..route.size - 1] {
+    var longer = List<List<Int>>()
+    for history in latest {
+      for time in section.finishes { longer.push_unique(history + [Int(time)]) }
+    }
+
+    histories.extend(longer)
+    latest = longer
+  }
+
+  var least: Ratio? = none
+  for choice in 0..(1 << histories.size) {
+    var resets = List<List<Int>>()
+    for i, history in histories {
+      if ((choice >> i) & 1) == 1 { resets.push(history) }
+    }
+
+    (frames, wins) = play_all(route, [], target, resets)
+    if wins == 0 { continue }
+    expected = Ratio { top: frames + (run_count(route) - wins) * delay, bottom: wins }
+    if least is some(known) and known.is_less(expected) { continue }
+    least = expected
+  }
+
+  least
+}
+
+fn run_count(route: [Section]) -> Int {
+  var count = 1
+  for section in route { count *= section.finishes.size + section.failures.size }
+  count
+}
+
+// Adds up the frames played and the wins over every way that the remaining sections can go.
+fn play_all(
+  remaining: [Section],
+  history: List<Int>,
+  target: Int,
+  resets: [List<Int>],
+) -> (Int, Int) {
+  section = remaining.first() else return (0, if history.sum() < target { 1 } else { 0 })
+  if resets.has(history) { return (0, 0) }
+
+  var frames = (section.finishes.sum() + section.failures.sum()) * run_count(remaining[1..])
+  var wins = 0
+  for time in section.finishes {
+    (later_frames, later_wins) = play_all(remaining[1..], history + [Int(time)], target, resets)
+    frames += later_frames
+    wins += later_wins
+  }
+
+  (frames, wins)
+}
+
+// The expected frames until a win for a player who goes on from here, and chooses well afterward.
+pub fn cost_to_continue(remaining: [Section], elapsed: Int, target: Int, reset: Ratio) -> Ratio {
+  section = remaining.first()
+    else return Ratio { top: if elapsed < target { 0 } else { reset.top }, bottom: reset.bottom }
+
+  later_runs = run_count(remaining[1..])
+  var top = section.failures.sum(time => time * reset.bottom + reset.top) * later_runs
+  for time in section.finishes {
+    onward = cost_to_continue(remaining[1..], elapsed + time, target, reset)
+    top += time * onward.bottom + min(onward.top, reset.top * later_runs)
+  }
+
+  Ratio { top, bottom: reset.bottom * run_count(remaining) }
+}
