@@ -1,0 +1,67 @@
+import server/scenarios { CommandResult, run_command }
+
+fn with_tool(scene: fn()) {
+  scenarios.run(main, autostart: false, files: [("times", "Cave: 10 20\nBoss: 100 110\n")], scene)
+}
+
+test "a cutoff is printed for each checkpoint" with scenarios {
+  stdout = """
+    Continue if the run's total frames are at or under the cutoff. Otherwise reset.
+
+    Checkpoint     Cutoff      Timer  Behind best
+    Cave               10   1:40.000           +0
+    Boss (finish)     120  20:00.000          +10
+
+    Expected play: 0.48 hours (172.0 frames), over 2.0 attempts.
+
+    """
+
+  with_tool(() => {
+    expect run_command("times --target 121 --restart 37 --fps 0.1") == CommandResult { stdout }
+  })
+}
+
+fn unbeatable(ending: Str) -> CommandResult {
+  CommandResult {
+    exit_code: 1,
+    stdout: "The recorded sections can't beat the target of {ending}.\n",
+  }
+}
+
+test "a target that's out of reach is reported, with the reason" with scenarios {
+  with_tool(() => {
+    expect run_command("times --target 110 --restart 0")
+      == unbeatable("110: the best times only tie it")
+    expect run_command("times --target 0 --restart 0")
+      == unbeatable("0: the best times add up to 110")
+    expect run_command("- --target 99 --restart 0", input: "Cave: 1\nBoss: x5")
+      == unbeatable("99: Boss has never been finished")
+  })
+}
+
+fn refusal(message: Str) -> CommandResult {
+  CommandResult { exit_code: 2, stderr: "when-to-reset: {message}\n" }
+}
+
+test "bad times are refused" with scenarios {
+  with_tool(() => {
+    expect run_command("lost --target 9 --restart 0") == refusal(`"lost": no such file or folder`)
+    expect run_command("- --target 9 --restart 0") == refusal("there are no sections")
+    expect run_command("- --target 9 --restart 0", input: "\nCave: 1.5")
+      == refusal("line 2: expected whole frames, such as 1200 or x400, but found 1.5")
+  })
+}
+
+test "a bad option is refused by its name" with scenarios {
+  (options, name) = each(
+    ("--restart 0", "--target"),
+    ("--target 120.5 --restart 0", "--target"),
+    ("--target 121 --restart -1", "--restart"),
+    ("--target 121 --restart 0 --fps 0", "--fps"),
+  )
+
+  with_tool(() => {
+    result = run_command("times {options}")
+    expect result.exit_code == 2 and result.stdout == "" and result.stderr.lines()[0].contains(name)
+  })
+}
