@@ -57,7 +57,7 @@ func (c *Curve) ZeroAfter(last Int) {
 	maps.DeleteFunc(c.drops, func(at int, _ *big.Int) bool { return at > last })
 }
 
-func (c *Curve) AverageAhead(offsets []Int, extra, divisor Int) {
+func (c *Curve) AverageAhead(offsets, extras []Int, divisor Int) {
 	drops := map[int]*big.Int{}
 	for at, drop := range c.drops {
 		for _, offset := range offsets {
@@ -71,6 +71,14 @@ func (c *Curve) AverageAhead(offsets []Int, extra, divisor Int) {
 
 	c.drops = drops
 	c.floor.Mul(&c.floor, big.NewInt(int64(len(offsets))))
-	c.floor.Add(&c.floor, new(big.Int).Mul(&c.denominator, big.NewInt(int64(extra))))
+	c.floor.Add(&c.floor, new(big.Int).Mul(&c.denominator, sumOf(extras)))
 	c.denominator.Mul(&c.denominator, big.NewInt(int64(divisor)))
+}
+
+func sumOf(numbers []int) *big.Int {
+	var sum, term big.Int
+	for _, number := range numbers {
+		sum.Add(&sum, term.SetInt64(int64(number)))
+	}
+	return &sum
 }

@@ -1,6 +1,7 @@
 import cli
 import io
 import ./planner { Goal }
+import ./practice
 import ./report { FrameRate }
 import ./route { Frames, Section }
 import ./times_file
@@ -32,7 +33,8 @@ fn advise(sections: [Section], goal: Goal, fps: FrameRate) -> (Text, u8) {
     return (report.unbeatable(reason, goal.target), exit_unbeatable)
   }
 
-  (report.cutoffs(sections, plan, fps), 0)
+  suggestion = practice.most_helpful(sections, goal, plan)
+  (report.cutoffs(sections, plan, fps) + report.where_to_practice(suggestion, fps), 0)
 }
 
 fn main() -> u8 {

@@ -4,7 +4,7 @@ fn with_tool(scene: fn()) {
   scenarios.run(main, autostart: false, files: [("times", "Cave: 10 20\nBoss: 100 110\n")], scene)
 }
 
-test "a cutoff is printed for each checkpoint" with scenarios {
+test "it prints a cutoff for each checkpoint, and a section to practice" with scenarios {
   stdout = """
     Continue if the run's total frames are at or under the cutoff. Otherwise reset.
 
@@ -13,11 +13,22 @@ test "a cutoff is printed for each checkpoint" with scenarios {
     Boss (finish)     120  20:00.000          +10
 
     Expected play: 0.48 hours (172.0 frames), over 2.0 attempts.
+    Practice: Cave. If 1 try in 10 there became your best time,
+    expected play would fall to 0.45 hours (161.6 frames).
 
     """
 
   with_tool(() => {
     expect run_command("times --target 121 --restart 37 --fps 0.1") == CommandResult { stdout }
+  })
+}
+
+test "the largest target is planned for, though there's nothing to practice" with scenarios {
+  with_tool(() => {
+    most = Int.max_value()
+    result = run_command("- --target {most} --restart {most}", input: "A: 1\nB: {most - 2}")
+    expect result.exit_code == 0 and result.stdout.contains("B (finish)  {most - 1}")
+    expect result.stdout.ends_with("1.0 attempts.\nPractice: no section would save any time.\n")
   })
 }
 

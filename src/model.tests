@@ -1,7 +1,9 @@
 // A slow, obvious model for tiny routes. It plays out every run under every way of resetting, and
-// uses neither the planner nor Go.
+// calls neither the planner nor Go.
+import random
 import ./exact { Fraction }
-import ./route { Section }
+import ./planner { Goal }
+import ./route { FinishTime, Frames, Section }
 
 pub type Length = Int where 1 <= it <= 9
 pub type Outcome = Int where 0 <= it <= 3  // Most tries finish, so that most routes can be won.
@@ -29,13 +31,37 @@ pub fn sections(route: Route) -> List<Section> {
   all
 }
 
+// Generated routes are often hopeless or certain. This one has a close target and long sections, so
+// that it often pays to reset a run that could still win.
+pub fn close_call(edit rng: random.Rng) -> (List<Section>, Goal) {
+  var all = List<Section>()
+  for i, finish_count in [3, 2, 4] {
+    base = 1 + rng.below(200)
+    all.push(Section {
+      name: "S{i}",
+      finishes: List.filled_by(finish_count, _ => FinishTime(base + rng.below(40))),
+      failures: List.filled_by(rng.below(3), _ => Frames(rng.below(base))),
+    })
+  }
+
+  sum_of_best = all.sum(section => Int(section.finishes.sorted()[0]))
+  (all, Goal { target: sum_of_best + 1 + rng.below(60), restart_delay: rng.below(40) })
+}
+
 pub data Ratio { top: Int, bottom: Int }
 
 pub fn Ratio.is_less(self, other: Ratio) -> Bool { @top * other.bottom < other.top * @bottom }
 
+pub fn Ratio.from(fraction: Fraction) -> Ratio {
+  Ratio {
+    top: "{fraction.numerator}".to_int() else panic("a tiny route's numbers fit"),
+    bottom: "{fraction.denominator}".to_int() else panic("a tiny route's numbers fit"),
+  }
+}
+
 pub fn Ratio.equals(self, fraction: Fraction) -> Bool {
-  common = @top.gcd(@bottom)
-  "{@top / common}/{@bottom / common}" == "{fraction.numerator}/{fraction.denominator}"
+  other = Ratio.from(fraction)
+  @top * other.bottom == other.top * @bottom
 }
 
 // Tries every way of deciding from the sections so far, whether or not it's a cutoff. Returns none

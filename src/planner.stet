@@ -39,6 +39,12 @@ pub fn best_plan(sections: [Section], goal: Goal) -> Plan {
   refine(sections, goal, work_backward(sections, goal, none))
 }
 
+// Returns the best plan if it expects fewer than `limit` frames. One round settles whether it does.
+pub fn best_plan_under(sections: [Section], goal: Goal, limit: Fraction) -> Plan? {
+  start = work_backward(sections, goal, limit)
+  if Exact.is_less(start.expected_frames, limit) { refine(sections, goal, start) } else { none }
+}
+
 // Improves a plan until no other is quicker.
 fn refine(sections: [Section], goal: Goal, start: Plan) -> Plan {
   var expected_frames = start.expected_frames
@@ -93,8 +99,9 @@ fn Outlook.reset_after(edit self, allowance: Whole) {
 // Moves from the end of a section to its start.
 fn Outlook.step_back(edit self, section: Section, best: FinishTime) {
   losses = section.finishes.map(time => Whole(time - best))
-  @chance.average_ahead(losses, 0, section.tries())
-  @play.average_ahead(losses, section.finishes.sum() + section.failures.sum(), section.tries())
+  durations = section.finishes.map(time => Whole(time)) + section.failures.map(time => Whole(time))
+  @chance.average_ahead(losses, [], section.tries())
+  @play.average_ahead(losses, durations, section.tries())
 }
 
 // Returns how far behind a run can be and still be worth continuing. Being further behind is never

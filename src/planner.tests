@@ -62,23 +62,11 @@ test "no way of resetting is quicker" (tries: model.Route, target: Small, restar
   check_against_model(model.sections(tries), Goal { target, restart_delay })
 }
 
-// Generated routes are often hopeless or certain. These have close targets and long sections, so
-// that it often pays to reset a run that could still win.
 test "no way of resetting is quicker when the choice is close" {
   var rng = random.new(1), early_resets = 0
   for _ in 0..150 {
-    var sections = List<Section>()
-    for finish_count in [3, 2, 4] {
-      base = 1 + rng.below(200)
-      sections.push(Section {
-        name: "",
-        finishes: List.filled_by(finish_count, _ => FinishTime(base + rng.below(40))),
-        failures: List.filled_by(rng.below(3), _ => Frames(rng.below(base))),
-      })
-    }
-
-    bests = route.winning_run(sections, Int.max_value())
-    goal = Goal { target: bests.sum() + 1 + rng.below(60), restart_delay: rng.below(40) }
+    (sections, goal) = model.close_call(edit rng)
+    bests = route.winning_run(sections, goal.target)
     check_against_model(sections, goal)
     if best_plan(sections, goal).cutoffs[0] + bests[1..].sum() < goal.target - 1 {
       early_resets += 1

@@ -4,6 +4,7 @@ import printf
 import unicode
 import ./exact { Exact, Fraction, Whole }
 import ./planner { Plan }
+import ./practice { Suggestion }
 import ./route { Frames, Section, Unbeatable }
 
 pub type Rate = Decimal(6)
@@ -25,6 +26,13 @@ pub fn cutoffs(sections: [Section], plan: Plan, fps: FrameRate) -> Text {
   "Continue if the run's total frames are at or under the cutoff. Otherwise reset.\n\n"
     + unicode.format_table(rows, [:left, :right, :right, :right])
     + "\nExpected play: {play_time(plan.expected_frames, fps)}, over {decimal(attempts, 1)} attempts.\n"
+}
+
+pub fn where_to_practice(suggestion: Suggestion?, fps: FrameRate) -> Text {
+  best = suggestion else return "Practice: no section would save any time.\n"
+  name = printf.replace_control_chars(best.section)
+  "Practice: {name}. If 1 try in {practice.one_in} there became your best time,\n"
+    + "expected play would fall to {play_time(best.expected_frames, fps)}.\n"
 }
 
 pub fn unbeatable(reason: Unbeatable, target: Frames) -> Text {
