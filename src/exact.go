@@ -4,6 +4,8 @@ package main
 import (
 	"maps"
 	"math/big"
+	"math/bits"
+	"slices"
 )
 
 func fractionOf(r *big.Rat) Fraction {
@@ -25,54 +27,133 @@ func Divide(a, b Fraction) Fraction   { return fractionOf(new(big.Rat).Quo(a.rat
 func IsLess(a, b Fraction) bool       { return a.rat().Cmp(b.rat()) < 0 }
 
 // A Curve's value at a time is (floor + every drop at that time or later) / denominator.
+//
+// The drops for blockSize times in a row are packed into one big.Int, the earliest lowest, so that
+// one Add does the work of hundreds. Each takes width words. That's enough for the floor and all
+// the drops together, so no sum of them carries into its neighbor.
 type Curve struct {
 	floor, denominator big.Int
-	drops              map[int]*big.Int
+	width              int
+	blocks             map[int]*big.Int // by time / blockSize. A missing block has no drops.
 }
 
+const blockSize = 256
+
 func CurveConstant(value Int) *Curve {
-	c := &Curve{drops: map[int]*big.Int{}}
+	c := &Curve{width: 1, blocks: map[int]*big.Int{}}
 	c.floor.SetInt64(int64(value))
 	c.denominator.SetInt64(1)
 	return c
-}
-
-func (c *Curve) numeratorAt(time int) *big.Int {
-	sum := new(big.Int).Set(&c.floor)
-	for at, drop := range c.drops {
-		if at >= time {
-			sum.Add(sum, drop)
-		}
-	}
-	return sum
 }
 
 func (c *Curve) At(time Int) Fraction {
 	return fractionOf(new(big.Rat).SetFrac(c.numeratorAt(time), &c.denominator))
 }
 
-func (c *Curve) ZeroAfter(last Int) {
-	c.drops[last] = c.numeratorAt(last)
-	c.floor.SetInt64(0)
-	maps.DeleteFunc(c.drops, func(at int, _ *big.Int) bool { return at > last })
-}
-
-func (c *Curve) AverageAhead(offsets, extras []Int, divisor Int) {
-	drops := map[int]*big.Int{}
-	for at, drop := range c.drops {
-		for _, offset := range offsets {
-			if sum, found := drops[at-offset]; found {
-				sum.Add(sum, drop)
-			} else if at >= offset {
-				drops[at-offset] = new(big.Int).Set(drop)
-			}
+func (c *Curve) numeratorAt(time int) *big.Int {
+	var packed, part big.Int
+	for index, block := range c.blocks {
+		if index > time/blockSize {
+			packed.Add(&packed, block)
+		} else if index == time/blockSize {
+			packed.Add(&packed, part.Rsh(block, c.firstBit(time)))
 		}
 	}
 
-	c.drops = drops
-	c.floor.Mul(&c.floor, big.NewInt(int64(len(offsets))))
-	c.floor.Add(&c.floor, new(big.Int).Mul(&c.denominator, sumOf(extras)))
+	sum := new(big.Int).Set(&c.floor)
+	var drop big.Int
+	for words := range slices.Chunk(packed.Bits(), c.width) {
+		sum.Add(sum, drop.SetBits(words))
+	}
+	return sum
+}
+
+// firstBit returns where a time's drop starts in its block.
+func (c *Curve) firstBit(time int) uint {
+	return uint(time % blockSize * c.width * bits.UintSize)
+}
+
+func (c *Curve) ZeroAfter(last Int) {
+	final := new(big.Int).Lsh(c.numeratorAt(last), c.firstBit(last))
+	if block, found := c.blocks[last/blockSize]; found {
+		words := block.Bits()
+		earlier := words[:min(len(words), last%blockSize*c.width)]
+		final.Add(final, new(big.Int).SetBits(earlier))
+	}
+
+	c.blocks[last/blockSize] = final
+	maps.DeleteFunc(c.blocks, func(index int, _ *big.Int) bool { return index > last/blockSize })
+	c.floor.SetInt64(0)
+}
+
+func (c *Curve) AverageAhead(offsets, extras []Int, divisor Int) {
+	count := big.NewInt(int64(len(offsets)))
+	extra := new(big.Int).Mul(&c.denominator, sumOf(extras))
+	ceiling := c.numeratorAt(0)
+	ceiling.Mul(ceiling, count).Add(ceiling, extra)
+	width := max(c.width, len(ceiling.Bits()))
+
+	c.blocks = addShifted(c.windows(width), width, offsets)
+	c.width = width
+	c.floor.Mul(&c.floor, count).Add(&c.floor, extra)
 	c.denominator.Mul(&c.denominator, big.NewInt(int64(divisor)))
+}
+
+// windows returns each block's drops followed by the next block's, with width words for each. So
+// any blockSize times in a row are a slice of one window.
+func (c *Curve) windows(width int) map[int][]big.Word {
+	windows := map[int][]big.Word{}
+	for index, block := range c.blocks {
+		for half := range 2 {
+			if windows[index-half] == nil {
+				windows[index-half] = make([]big.Word, 2*blockSize*width)
+			}
+
+			rest := windows[index-half][half*blockSize*width:]
+			for drop := range slices.Chunk(block.Bits(), c.width) {
+				copy(rest, drop)
+				rest = rest[width:]
+			}
+		}
+	}
+	return windows
+}
+
+// addShifted moves a copy of the drops earlier by each offset, and returns the blocks of their sum.
+func addShifted(windows map[int][]big.Word, width int, offsets []int) map[int]*big.Int {
+	repeats := map[int]int64{}
+	for _, offset := range offsets {
+		repeats[offset]++
+	}
+
+	blocks := map[int]*big.Int{}
+	inOrder := slices.Sorted(maps.Keys(repeats)) // This keeps the block being added to in cache.
+
+	// view shares a window's words, so it must never be the receiver of any arithmetic.
+	var view, factor, product big.Int
+	for from, window := range windows {
+		for _, offset := range inOrder {
+			to := from - offset/blockSize
+			if to < 0 {
+				break
+			}
+
+			drops := view.SetBits(window[offset%blockSize*width:][:blockSize*width])
+			if drops.Sign() == 0 {
+				continue
+			}
+			if times := repeats[offset]; times > 1 {
+				drops = product.Mul(drops, factor.SetInt64(times))
+			}
+
+			if block, found := blocks[to]; found {
+				block.Add(block, drops)
+			} else {
+				blocks[to] = new(big.Int).Set(drops)
+			}
+		}
+	}
+	return blocks
 }
 
 func sumOf(numbers []int) *big.Int {
