@@ -37,13 +37,24 @@ type Curve struct {
 	blocks             map[int]*big.Int // by time / blockSize. A missing block has no drops.
 }
 
-const blockSize = 256
+const (
+	blockBits = 8
+	blockSize = 1 << blockBits
+)
 
 func CurveConstant(value Int) *Curve {
 	c := &Curve{width: 1, blocks: map[int]*big.Int{}}
 	c.floor.SetInt64(int64(value))
 	c.denominator.SetInt64(1)
 	return c
+}
+
+// Duplicate shares the blocks, which are never changed once they're in a Curve.
+func (c *Curve) Duplicate() *Curve {
+	twin := &Curve{width: c.width, blocks: maps.Clone(c.blocks)}
+	twin.floor.Set(&c.floor)
+	twin.denominator.Set(&c.denominator)
+	return twin
 }
 
 func (c *Curve) At(time Int) Fraction {
@@ -73,17 +84,32 @@ func (c *Curve) firstBit(time int) uint {
 	return uint(time % blockSize * c.width * bits.UintSize)
 }
 
-func (c *Curve) ZeroAfter(last Int) {
-	final := new(big.Int).Lsh(c.numeratorAt(last), c.firstBit(last))
+func (c *Curve) ZeroAfter(last Int) { c.endWith(last, c.numeratorAt(last)) }
+
+// endWith sets the drop at last, and removes the later drops and the floor.
+func (c *Curve) endWith(last int, drop *big.Int) {
+	final := new(big.Int).Lsh(drop, c.firstBit(last))
 	if block, found := c.blocks[last/blockSize]; found {
-		words := block.Bits()
-		earlier := words[:min(len(words), last%blockSize*c.width)]
-		final.Add(final, new(big.Int).SetBits(earlier))
+		final.Add(final, c.slice(block, 0, last%blockSize))
 	}
 
 	c.blocks[last/blockSize] = final
 	maps.DeleteFunc(c.blocks, func(index int, _ *big.Int) bool { return index > last/blockSize })
 	c.floor.SetInt64(0)
+}
+
+// slice returns some of a block's drops, still packed. It shares their words, so only read it.
+func (c *Curve) slice(block *big.Int, start, end int) *big.Int {
+	if block == nil {
+		return new(big.Int)
+	}
+
+	words := block.Bits()
+	return new(big.Int).SetBits(words[min(start*c.width, len(words)):min(end*c.width, len(words))])
+}
+
+func (c *Curve) dropAt(time int) *big.Int {
+	return c.slice(c.blocks[time/blockSize], time%blockSize, time%blockSize+1)
 }
 
 func (c *Curve) AverageAhead(offsets, extras []Int, divisor Int) {
@@ -133,12 +159,13 @@ func addShifted(windows map[int][]big.Word, width int, offsets []int) map[int]*b
 	var view, factor, product big.Int
 	for from, window := range windows {
 		for _, offset := range inOrder {
-			to := from - offset/blockSize
+			// Unlike / and %, these round a negative offset down.
+			to, start := from-(offset>>blockBits), offset&(blockSize-1)
 			if to < 0 {
 				break
 			}
 
-			drops := view.SetBits(window[offset%blockSize*width:][:blockSize*width])
+			drops := view.SetBits(window[start*width:][:blockSize*width])
 			if drops.Sign() == 0 {
 				continue
 			}
@@ -162,4 +189,42 @@ func sumOf(numbers []int) *big.Int {
 		sum.Add(&sum, term.SetInt64(int64(number)))
 	}
 	return &sum
+}
+
+// A Distribution's chances are the drops of a Curve with no floor.
+type Distribution struct{ tail *Curve }
+
+func DistributionAlwaysZero() *Distribution {
+	tail := CurveConstant(1)
+	tail.ZeroAfter(0)
+	return &Distribution{tail}
+}
+
+func (d *Distribution) Total() Fraction { return d.tail.At(0) }
+
+func (d *Distribution) Weigh(curve *Curve) Fraction {
+	var sum, product big.Int
+	for index := range d.tail.blocks {
+		start := index * blockSize
+		value := curve.numeratorAt(start)
+		for i := range blockSize {
+			sum.Add(&sum, product.Mul(value, d.tail.dropAt(start+i)))
+			value.Sub(value, curve.dropAt(start+i))
+		}
+	}
+
+	denominator := new(big.Int).Mul(&d.tail.denominator, &curve.denominator)
+	return fractionOf(new(big.Rat).SetFrac(&sum, denominator))
+}
+
+func (d *Distribution) Delay(offsets []Int, divisor, last Int) {
+	var backward []int
+	for _, offset := range offsets {
+		if offset <= last {
+			backward = append(backward, -offset)
+		}
+	}
+
+	d.tail.AverageAhead(backward, nil, divisor)
+	d.tail.endWith(last, d.tail.dropAt(last))
 }

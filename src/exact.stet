@@ -11,6 +11,9 @@ pub data Fraction { numerator: Nat, denominator: Nat } where not denominator.is_
 // changed all at once, since a call for each time would cost far more than the arithmetic.
 pub foreign type Curve
 
+// A chance for each whole time. They may add up to less than 1.
+pub foreign type Distribution
+
 pub port Exact {
   ratio(numerator: Whole, denominator: Positive) readonly -> Fraction
   add(a: Fraction, b: Fraction) readonly -> Fraction
@@ -23,6 +26,7 @@ pub port Exact {
   is_less(a: Fraction, b: Fraction) readonly -> Bool
 
   Curve.constant(value: Whole) -> Curve
+  Curve.duplicate(self) -> Curve
   Curve.at(self, time: Whole) readonly -> Fraction
 
   // Makes the curve 0 at every time after `last`.
@@ -30,4 +34,13 @@ pub port Exact {
 
   // Replaces f(time) by (the sum of the extras, and of f(time + offset) for each offset) / divisor.
   Curve.average_ahead(edit self, offsets: [Whole], extras: [Whole], divisor: Positive)
+
+  Distribution.always_zero() -> Distribution
+  Distribution.total(self) readonly -> Fraction
+
+  // Adds up each time's chance, multiplied by the curve's value there.
+  Distribution.weigh(self, curve: Curve) readonly -> Fraction
+
+  // Moves 1 / divisor of each chance later by each offset, and keeps what lands by `last`.
+  Distribution.delay(edit self, offsets: [Whole], divisor: Positive, last: Whole)
 }

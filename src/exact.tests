@@ -70,3 +70,42 @@ test "a curve can span every time that an Int holds" {
   expect curve.at(1) == Exact.ratio(2, 3) and curve.at(end - 1) == Exact.ratio(2, 3)
   expect curve.at(end) == Exact.ratio(1, 3)
 }
+
+test "a duplicate doesn't follow its original" {
+  var curve = Curve.constant(1)
+  curve.zero_after(9)
+  twin = curve.duplicate()
+  curve.zero_after(3)
+  curve.average_ahead([1], [1], 5)
+  expect twin.at(9) == Exact.ratio(1, 1) and twin.at(10) == Exact.ratio(0, 1)
+}
+
+data Delay { offsets: Offsets, divisor: Positive, last: Time }
+type Delays = List<Delay> where it.size <= 5
+
+// Goes forward through the delays before `meeting`, and backward through the others.
+fn chance_to_get_through(delays: [Delay], meeting: Int) -> Fraction {
+  var arrivals = Distribution.always_zero(), onward = Curve.constant(1)
+  for delay in delays[..meeting] {
+    arrivals.delay(delay.offsets.map(offset => Whole(offset)), delay.divisor, delay.last)
+  }
+
+  expect arrivals.total() == arrivals.weigh(onward)
+  for delay in reverse delays[meeting..] {
+    onward.zero_after(delay.last)
+    onward.average_ahead(delay.offsets.map(offset => Whole(offset)), [], delay.divisor)
+  }
+
+  if meeting == 0 { onward.at(0) } else { arrivals.weigh(onward) }
+}
+
+test "going forward agrees with going backward" (delays: Delays) {
+  for meeting in 1..=delays.size {
+    expect chance_to_get_through(delays, meeting) == chance_to_get_through(delays, 0)
+  }
+}
+
+test "201 fair coins favor neither side, though the counts take four words" {
+  coins = List.filled(201, Delay { offsets: [0, 5], divisor: 2, last: 500 })
+  expect chance_to_get_through(coins, each(0, 70, 201)) == Exact.ratio(1, 2)
+}
