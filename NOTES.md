@@ -3,7 +3,7 @@
 ## Open questions
 The spec leaves these open. Each has the answer that the program uses today.
 
-- **What does practice do to a section?** One try in ten, taken evenly from finishes and failures, becomes the section's best recorded time. The section that helps most is the one where that saves the most expected time, with the cutoffs worked out afresh. Practice never invents a faster time than was recorded, so a section that's slow but steady gains nothing.
+- **What does practice do to a section?** One try in ten, taken evenly from finishes and failures, becomes the section's best recorded time. The section that helps most is the one where that saves the most expected time, for a player who keeps the printed cutoffs. New cutoffs could save a little more, and could reorder two close sections. Practice never invents a faster time than was recorded, so a section that's slow but steady gains nothing.
 - **What does a failure cost?** It ends the run, and the player says how many frames into the section it came. A mistake that the run survives is just a slow finish.
 - **Can a player reset in the middle of a section?** No. The advice is for checkpoints, so a section is played until it's finished or failed, even the last.
 - **Does the restart delay count as play?** Yes. It's paid after every reset, failure and finish that's too slow, but not before the first attempt.

@@ -112,16 +112,16 @@ func (c *Curve) dropAt(time int) *big.Int {
 	return c.slice(c.blocks[time/blockSize], time%blockSize, time%blockSize+1)
 }
 
-func (c *Curve) AverageAhead(offsets, extras []Int, divisor Int) {
+func (c *Curve) AverageAhead(offsets []Int, extra, divisor Int) {
 	count := big.NewInt(int64(len(offsets)))
-	extra := new(big.Int).Mul(&c.denominator, sumOf(extras))
+	lift := new(big.Int).Mul(&c.denominator, big.NewInt(int64(extra)))
 	ceiling := c.numeratorAt(0)
-	ceiling.Mul(ceiling, count).Add(ceiling, extra)
+	ceiling.Mul(ceiling, count).Add(ceiling, lift)
 	width := max(c.width, len(ceiling.Bits()))
 
 	c.blocks = addShifted(c.windows(width), width, offsets)
 	c.width = width
-	c.floor.Mul(&c.floor, count).Add(&c.floor, extra)
+	c.floor.Mul(&c.floor, count).Add(&c.floor, lift)
 	c.denominator.Mul(&c.denominator, big.NewInt(int64(divisor)))
 }
 
@@ -183,14 +183,6 @@ func addShifted(windows map[int][]big.Word, width int, offsets []int) map[int]*b
 	return blocks
 }
 
-func sumOf(numbers []int) *big.Int {
-	var sum, term big.Int
-	for _, number := range numbers {
-		sum.Add(&sum, term.SetInt64(int64(number)))
-	}
-	return &sum
-}
-
 // A Distribution's chances are the drops of a Curve with no floor.
 type Distribution struct{ tail *Curve }
 
@@ -225,6 +217,6 @@ func (d *Distribution) Delay(offsets []Int, divisor, last Int) {
 		}
 	}
 
-	d.tail.AverageAhead(backward, nil, divisor)
+	d.tail.AverageAhead(backward, 0, divisor)
 	d.tail.endWith(last, d.tail.dropAt(last))
 }

@@ -32,8 +32,8 @@ pub port Exact {
   // Makes the curve 0 at every time after `last`.
   Curve.zero_after(edit self, last: Whole)
 
-  // Replaces f(time) by (the sum of the extras, and of f(time + offset) for each offset) / divisor.
-  Curve.average_ahead(edit self, offsets: [Whole], extras: [Whole], divisor: Positive)
+  // Replaces f(time) by (extra + the sum of f(time + offset) for each offset) / divisor.
+  Curve.average_ahead(edit self, offsets: [Whole], extra: Whole, divisor: Positive)
 
   Distribution.always_zero() -> Distribution
   Distribution.total(self) readonly -> Fraction

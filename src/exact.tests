@@ -34,7 +34,7 @@ test "a curve agrees with a list of its values" (start: Whole, changes: Changes)
         for time in last + 1..=horizon { numerators[time] = Nat.zero() }
       }
       :average_ahead(offsets, extra, divisor) => {
-        curve.average_ahead(offsets.map(offset => Whole(offset)), [extra], divisor)
+        curve.average_ahead(offsets.map(offset => Whole(offset)), extra, divisor)
         for time in 0..=horizon {
           var sum = Nat.from_u64(u64(extra)).mul(denominator)
           for offset in offsets { sum = sum.add(numerators[min(time + offset, horizon)]) }
@@ -54,10 +54,10 @@ test "a curve agrees with a list of its values" (start: Whole, changes: Changes)
   }
 }
 
-test "extras are whole numbers, however often the curve has been divided" {
+test "the extra is a whole number, however often the curve has been divided" {
   var curve = Curve.constant(1)
-  curve.average_ahead([0], [], 2)
-  curve.average_ahead([0], [1, 2], 5)
+  curve.average_ahead([0], 0, 2)
+  curve.average_ahead([0], 3, 5)
   expect curve.at(0) == Exact.ratio(7, 10)
 }
 
@@ -65,7 +65,7 @@ test "a curve can span every time that an Int holds" {
   end = Int.max_value()
   var curve = Curve.constant(1)
   curve.zero_after(end)
-  curve.average_ahead([0, 1, end], [], 3)
+  curve.average_ahead([0, 1, end], 0, 3)
   expect curve.at(0) == Exact.ratio(3, 3)
   expect curve.at(1) == Exact.ratio(2, 3) and curve.at(end - 1) == Exact.ratio(2, 3)
   expect curve.at(end) == Exact.ratio(1, 3)
@@ -76,7 +76,7 @@ test "a duplicate doesn't follow its original" {
   curve.zero_after(9)
   twin = curve.duplicate()
   curve.zero_after(3)
-  curve.average_ahead([1], [1], 5)
+  curve.average_ahead([1], 1, 5)
   expect twin.at(9) == Exact.ratio(1, 1) and twin.at(10) == Exact.ratio(0, 1)
 }
 
@@ -93,7 +93,7 @@ fn chance_to_get_through(delays: [Delay], meeting: Int) -> Fraction {
   expect arrivals.total() == arrivals.weigh(onward)
   for delay in reverse delays[meeting..] {
     onward.zero_after(delay.last)
-    onward.average_ahead(delay.offsets.map(offset => Whole(offset)), [], delay.divisor)
+    onward.average_ahead(delay.offsets.map(offset => Whole(offset)), 0, delay.divisor)
   }
 
   if meeting == 0 { onward.at(0) } else { arrivals.weigh(onward) }

@@ -64,9 +64,8 @@ pub fn Ratio.equals(self, fraction: Fraction) -> Bool {
   @top * other.bottom == other.top * @bottom
 }
 
-// Tries every way of deciding from the sections so far, whether or not it's a cutoff. Returns none
-// if no run beats the target.
-pub fn least_expected(route: [Section], target: Int, delay: Int) -> Ratio? {
+// Every list of section times that a run can have at a checkpoint.
+fn all_histories(route: [Section]) -> List<List<Int>> {
   var histories = List<List<Int>>(), latest: List<List<Int>> = [[]]
   for section in route[..route.size - 1] {
     var longer = List<List<Int>>()
@@ -78,6 +77,13 @@ pub fn least_expected(route: [Section], target: Int, delay: Int) -> Ratio? {
     latest = longer
   }
 
+  histories
+}
+
+// Tries every way of deciding from the sections so far, whether or not it's a cutoff. Returns none
+// if no run beats the target.
+pub fn least_expected(route: [Section], goal: Goal) -> Ratio? {
+  histories = all_histories(route)
   var least: Ratio? = none
   for choice in 0..(1 << histories.size) {
     var resets = List<List<Int>>()
@@ -85,14 +91,23 @@ pub fn least_expected(route: [Section], target: Int, delay: Int) -> Ratio? {
       if ((choice >> i) & 1) == 1 { resets.push(history) }
     }
 
-    (frames, wins) = play_all(route, [], target, resets)
-    if wins == 0 { continue }
-    expected = Ratio { top: frames + (run_count(route) - wins) * delay, bottom: wins }
+    expected = expected_with_resets(route, goal, resets) else continue
     if least is some(known) and known.is_less(expected) { continue }
     least = expected
   }
 
   least
+}
+
+pub fn expected_with_cutoffs(route: [Section], goal: Goal, cutoffs: [Int]) -> Ratio? {
+  resets = all_histories(route).filter(history => history.sum() > cutoffs[history.size - 1])
+  expected_with_resets(route, goal, resets)
+}
+
+fn expected_with_resets(route: [Section], goal: Goal, resets: [List<Int>]) -> Ratio? {
+  (frames, wins) = play_all(route, [], goal.target, resets)
+  if wins == 0 { return none }
+  Ratio { top: frames + (run_count(route) - wins) * goal.restart_delay, bottom: wins }
 }
 
 fn run_count(route: [Section]) -> Int {

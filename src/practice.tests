@@ -25,9 +25,10 @@ test "a flawless player has nothing to practice" {
 
 test "no section helps more than the suggested one" {
   var rng = random.new(2), winners = Set<Text>()
-  for _ in 0..40 {
+  for _ in 0..100 {
     (sections, goal) = model.close_call(edit rng)
-    suggestion = suggest(sections, goal) else panic("these routes have time to gain")
+    plan = planner.best_plan(sections, goal)
+    suggestion = most_helpful(sections, goal, plan) else panic("these routes have time to gain")
     winners.add(suggestion.section)
     for i, section in sections {
       // Each try becomes ten: nine like itself, and one at the best time.
@@ -37,10 +38,9 @@ test "no section helps more than the suggested one" {
       changed[i].finishes = section.finishes.flat_map(time => List.filled(9, time) + [best])
         + section.failures.map(_ => best)
 
-      least =
-        model.least_expected(changed, goal.target, goal.restart_delay) else panic("it's beatable")
-      if section.name == suggestion.section { expect least.equals(suggestion.expected_frames) }
-      expect not least.is_less(model.Ratio.from(suggestion.expected_frames))
+      after = model.expected_with_cutoffs(changed, goal, plan.cutoffs) else panic("it's beatable")
+      if section.name == suggestion.section { expect after.equals(suggestion.expected_frames) }
+      expect not after.is_less(model.Ratio.from(suggestion.expected_frames))
     }
   }
 

@@ -18,11 +18,11 @@ pub fn cutoffs(sections: [Section], plan: Plan, fps: FrameRate) -> Text {
       if i == sections.size - 1 { "{section.name} (finish)" } else { section.name },
       "{cutoff}",
       timer(cutoff, fps),
-      "+{cutoff - plan.bests[..i + 1].sum()}",
+      "+{plan.allowance(i)}",
     ])
   }
 
-  attempts = Exact.divide(Exact.ratio(1, 1), plan.chance)
+  attempts = Exact.divide(Exact.ratio(1, 1), plan.attempt.chance)
   "Continue if the run's total frames are at or under the cutoff. Otherwise reset.\n\n"
     + unicode.format_table(rows, [:left, :right, :right, :right])
     + "\nExpected play: {play_time(plan.expected_frames, fps)}, over {decimal(attempts, 1)} attempts.\n"

@@ -1,4 +1,5 @@
 // The sections of a run as they went in practice, and whether they can beat a target.
+import ./exact { Whole }
 
 pub type Frames = Int where it >= 0, "can't be negative"
 pub type FinishTime = Int where it >= 1
@@ -11,6 +12,13 @@ pub data Section {
 }
 
 pub fn Section.tries(self) -> Int { @finishes.size + @failures.size }
+
+pub fn Section.total_frames(self) -> Int { @finishes.sum() + @failures.sum() }
+
+// How many frames each finish lost to the best one.
+pub fn Section.losses(self, best: FinishTime) -> List<Whole> {
+  @finishes.map(time => Whole(time - best))
+}
 
 pub type Unbeatable = never_finished(section: Text) | too_slow(sum_of_best: Int)
 
