@@ -1,0 +1,45 @@
+// Why one cutoff for each checkpoint loses nothing, and can be found by bisection. This is a
+// theorem about the problem. That the planner computes the same quantity is only tested.
+import ./route { Section }
+
+// Starting over costs `frames / per` frames until a win.
+pub spec data ResetCost { frames: Int, per: Int }
+
+spec fn run_count(sections: [Section]) -> Int {
+  first = sections.first() else return 1
+  (first.finishes.size + first.failures.size) * run_count(sections[1..])
+}
+
+// The expected frames that are saved by playing on instead of resetting, for a player who chooses
+// well at each later checkpoint. It's multiplied by `cost.per * run_count(remaining)`, to be whole.
+pub spec fn saving(remaining: [Section], elapsed: Int, target: Int, cost: ResetCost) -> Int {
+  next = remaining.first() else return if elapsed < target { cost.frames } else { 0 }
+  next.finishes.sum(time => max(saving(remaining[1..], elapsed + time, target, cost), 0))
+    - (next.finishes.sum() + next.failures.sum()) * cost.per * run_count(remaining[1..])
+}
+
+pub proof fn faster_is_never_worse(
+  remaining: [Section],
+  fast: Int,
+  slow: Int,
+  target: Int,
+  cost: ResetCost,
+) {
+  require fast <= slow and cost.frames >= 0
+  claim saving(remaining, fast, target, cost) >= saving(remaining, slow, target, cost)
+
+  if remaining.first() is some(next) {
+    later = remaining[1..]
+    prove every time in next.finishes {
+      saving(later, fast + time, target, cost) >= saving(later, slow + time, target, cost)
+    } by {
+      faster_is_never_worse(later, fast + time, slow + time, target, cost)
+    }
+
+    sum_le(
+      next.finishes,
+      time => max(saving(remaining[1..], slow + time, target, cost), 0),
+      time => max(saving(remaining[1..], fast + time, target, cost), 0),
+    )
+  }
+}
