@@ -20,3 +20,9 @@ The spec leaves these open. Each has the answer that the program uses today.
 ## Other rules
 - Where continuing and resetting are exactly as good, the advice is to continue.
 - A cutoff is the last frame that's worth continuing from, even if no recorded times add up to it.
+- Of sections where practice would help equally, the earliest is named. If it would help nowhere, the program says so.
+- A section that has only failures makes every target unbeatable. One with no tries at all is refused.
+- A finish takes at least 1 frame, and a failure may take 0. A file whose frames add up to more than a signed 64-bit integer holds is refused.
+- Sections need different names, without colons. Control characters and bytes that aren't UTF-8 are shown as U+FFFD.
+- Timers, hours and averages are rounded to the nearest digit shown, halves up. The cutoff in frames is the exact one.
+- A frame rate may have up to six decimal places.
