@@ -35,11 +35,5 @@ pub proof fn faster_is_never_worse(
     } by {
       faster_is_never_worse(later, fast + time, slow + time, target, cost)
     }
-
-    sum_le(
-      next.finishes,
-      time => max(saving(remaining[1..], slow + time, target, cost), 0),
-      time => max(saving(remaining[1..], fast + time, target, cost), 0),
-    )
   }
 }
