@@ -1,4 +1,4 @@
-// A slow, obvious model for tiny routes. It plays out every run under every way of resetting, and
+// A slow, obvious model for small routes. It plays out every run under every way of resetting, and
 // calls neither the planner nor Go.
 import random
 import ./exact { Fraction }
@@ -48,9 +48,38 @@ pub fn close_call(edit rng: random.Rng) -> (List<Section>, Goal) {
   (all, Goal { target: sum_of_best + 1 + rng.below(60), restart_delay: rng.below(40) })
 }
 
+// Up to eight sections, whose times are spread over several of exact.go's blocks of 256 frames.
+pub fn wide_route(edit rng: random.Rng) -> (List<Section>, Goal) {
+  var all = List<Section>()
+  for i in 0..1 + rng.below(8) {
+    (base, spread) = (1 + rng.below(2000), 1 + rng.below(700))
+    all.push(Section {
+      name: "S{i}",
+      finishes: List.filled_by(1 + rng.below(4), _ => FinishTime(base + rng.below(spread))),
+      failures: List.filled_by(rng.below(3), _ => Frames(rng.below(base))),
+    })
+  }
+
+  sum_of_best = all.sum(section => Int(section.finishes.sorted()[0]))
+  (all, Goal { target: sum_of_best + 1 + rng.below(1500), restart_delay: rng.below(900) })
+}
+
+// Each try of one section becomes ten: nine like itself, and one at the best time.
+pub fn after_practice(route: [Section], practiced: Int) -> List<Section> {
+  section = route[practiced]
+  best = section.finishes.sorted()[0]
+  var changed = copy route
+  changed[practiced].failures = section.failures.flat_map(time => List.filled(9, time))
+  changed[practiced].finishes = section.finishes.flat_map(time => List.filled(9, time) + [best])
+    + section.failures.map(_ => best)
+  changed
+}
+
 pub data Ratio { top: Int, bottom: Int }
 
-pub fn Ratio.is_less(self, other: Ratio) -> Bool { @top * other.bottom < other.top * @bottom }
+pub fn Ratio.is_less(self, other: Ratio) -> Bool {
+  i128(@top) * other.bottom < i128(other.top) * @bottom
+}
 
 pub fn Ratio.from(fraction: Fraction) -> Ratio {
   Ratio {
@@ -61,7 +90,7 @@ pub fn Ratio.from(fraction: Fraction) -> Ratio {
 
 pub fn Ratio.equals(self, fraction: Fraction) -> Bool {
   other = Ratio.from(fraction)
-  @top * other.bottom == other.top * @bottom
+  not @is_less(other) and not other.is_less(self)
 }
 
 // Every list of section times that a run can have at a checkpoint.
@@ -100,12 +129,32 @@ pub fn least_expected(route: [Section], goal: Goal) -> Ratio? {
 }
 
 pub fn expected_with_cutoffs(route: [Section], goal: Goal, cutoffs: [Int]) -> Ratio? {
-  resets = all_histories(route).filter(history => history.sum() > cutoffs[history.size - 1])
-  expected_with_resets(route, goal, resets)
+  var going = Map.of_pairs([(0, 1)]), frames = 0  // how many runs there are at each elapsed time
+  for i, section in route {
+    frames += going.values().sum() * (section.finishes.sum() + section.failures.sum())
+      * run_count(route[i + 1..])
+
+    var later = Map<Int, Int>()
+    for elapsed, runs in going {
+      for time in section.finishes {
+        if elapsed + time <= cutoffs[i] { later.get_or_insert(elapsed + time, 0) += runs }
+      }
+    }
+
+    going = later
+  }
+
+  wins = going.map((elapsed, runs) => if elapsed < goal.target { runs } else { 0 }).sum()
+  frames_to_win(route, goal, frames, wins)
 }
 
 fn expected_with_resets(route: [Section], goal: Goal, resets: [List<Int>]) -> Ratio? {
   (frames, wins) = play_all(route, [], goal.target, resets)
+  frames_to_win(route, goal, frames, wins)
+}
+
+// `frames` and `wins` are totals over every way that the route can go.
+fn frames_to_win(route: [Section], goal: Goal, frames: Int, wins: Int) -> Ratio? {
   if wins == 0 { return none }
   Ratio { top: frames + (run_count(route) - wins) * goal.restart_delay, bottom: wins }
 }

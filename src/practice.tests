@@ -23,26 +23,54 @@ test "a flawless player has nothing to practice" {
   expect suggest([steady], Goal { target: 8, restart_delay: 3 }) is none
 }
 
-test "no section helps more than the suggested one" {
-  var rng = random.new(2), winners = Set<Text>()
-  for _ in 0..100 {
-    (sections, goal) = model.close_call(edit rng)
-    plan = planner.best_plan(sections, goal)
-    suggestion = most_helpful(sections, goal, plan) else panic("these routes have time to gain")
-    winners.add(suggestion.section)
-    for i, section in sections {
-      // Each try becomes ten: nine like itself, and one at the best time.
-      best = section.finishes.sorted()[0]
-      var changed = copy sections
-      changed[i].failures = section.failures.flat_map(time => List.filled(9, time))
-      changed[i].finishes = section.finishes.flat_map(time => List.filled(9, time) + [best])
-        + section.failures.map(_ => best)
+// Returns the index of the suggested section.
+fn check_against_model(sections: [Section], goal: Goal) -> Int? {
+  plan = planner.best_plan(sections, goal) catch _ { return none }
+  var least = model.expected_with_cutoffs(sections, goal, plan.cutoffs) else panic("it's beatable")
+  expect least.equals(plan.expected_frames)
 
-      after = model.expected_with_cutoffs(changed, goal, plan.cutoffs) else panic("it's beatable")
-      if section.name == suggestion.section { expect after.equals(suggestion.expected_frames) }
-      expect not after.is_less(model.Ratio.from(suggestion.expected_frames))
+  var leader: Int? = none
+  for i in 0..sections.size {
+    after = model.expected_with_cutoffs(model.after_practice(sections, i), goal, plan.cutoffs)
+      else panic("it's beatable")
+    if after.is_less(least) {
+      leader = i
+      least = after
     }
   }
 
+  suggestion = most_helpful(sections, goal, plan)
+  expect suggestion?.section == leader.map(i => sections[i].name)
+  if suggestion is some(best) { expect least.equals(best.expected_frames) }
+  leader
+}
+
+type Small = Int where 0 <= it <= 30
+
+test "no section helps more than the suggested one" (
+  tries: model.Route,
+  target: Small,
+  restart_delay: Small,
+) {
+  _ = check_against_model(model.sections(tries), Goal { target, restart_delay })
+}
+
+test "no section helps more when the choice is close" {
+  var rng = random.new(2), winners = Set<Int>()
+  for _ in 0..100 {
+    (sections, goal) = model.close_call(edit rng)
+    winners.add(check_against_model(sections, goal) else panic("these routes have time to gain"))
+  }
+
   expect winners.size == 3
+}
+
+test "no section helps more on a long route with many frames to spare" {
+  var rng = random.new(3), winners = Set<Int>()
+  for _ in 0..300 {
+    (sections, goal) = model.wide_route(edit rng)
+    if check_against_model(sections, goal) is some(i) { winners.add(i) }
+  }
+
+  expect winners.size == 8
 }
