@@ -3,7 +3,8 @@
 ## Open questions
 The spec leaves these open. Each has the answer that the program uses today.
 
-- **What does practice do to a section?** One try in ten, taken evenly from finishes and failures, becomes the section's best recorded time. The section that helps most is the one where that saves the most expected time, for a player who keeps the printed cutoffs. New cutoffs could save a little more, and could reorder two close sections. Practice never invents a faster time than was recorded, so a section that's slow but steady gains nothing.
+- **What does practice do to a section?** One try in ten, taken evenly from finishes and failures, becomes the section's best recorded time. The section that helps most is the one where that saves the most expected time, for a player who keeps the printed cutoffs. Practice never invents a faster time than was recorded, so a section that's slow but steady gains nothing.
+- **Should practice be judged with new cutoffs?** Today it isn't, since that takes a new plan for every section. New cutoffs never cost more than the printed figure, but they can favor another section, as they did on 3 of 300 drawn routes. With `Cave: 2 5`, `Boss: 5 9`, a target of 14 and no delay, the program names Boss (13.29 frames), while practicing Cave and planning afresh gives 13.09.
 - **What does a failure cost?** It ends the run, and the player says how many frames into the section it came. A mistake that the run survives is just a slow finish.
 - **Can a player reset in the middle of a section?** No. The advice is for checkpoints, so a section is played until it's finished or failed, even the last.
 - **Does the restart delay count as play?** Yes. It's paid after every reset, failure and finish that's too slow, but not before the first attempt.
@@ -15,7 +16,7 @@ The spec leaves these open. Each has the answer that the program uses today.
 4. No other way of resetting gets me a personal best in less expected time.
 5. I'm never told to continue a run that my best times can't save, or to reset one that matches them.
 6. Rounding never changes the advice: times are whole frames, and probabilities are exact.
-7. No section would repay my practice more than the one that I'm told to practice.
+7. While I keep the printed cutoffs, no section would repay my practice more than the one that I'm told to practice.
 
 ## Other rules
 - Where continuing and resetting are exactly as good, the advice is to continue.

@@ -74,3 +74,29 @@ test "no section helps more on a long route with many frames to spare" {
 
   expect winners.size == 8
 }
+
+// This is the open question at the top of NOTES.md.
+test "practice is judged under the printed cutoffs, though new ones can favor another section" {
+  sections = [
+    Section { name: "Cave", finishes: [2, 5] },
+    Section { name: "Boss", finishes: [5, 9] },
+  ]
+  goal = Goal { target: 14, restart_delay: 0 }
+  promised = Exact.ratio(412, 31)  // 13.29
+  expect suggest(sections, goal) == Suggestion { section: "Boss", expected_frames: promised }
+
+  // A better Cave makes it pay to reset the slow ones.
+  afresh = planner.best_plan(model.after_practice(sections, 0), goal)
+  expect afresh.expected_frames == Exact.ratio(144, 11)  // 13.09
+}
+
+test "planning afresh after practice never costs more than was promised" {
+  var rng = random.new(4)
+  for _ in 0..100 {
+    (sections, goal) = model.close_call(edit rng)
+    suggestion = suggest(sections, goal) else panic("these routes have time to gain")
+    i = sections.find_where(section => section.name == suggestion.section) else panic("it's named")
+    afresh = planner.best_plan(model.after_practice(sections, i), goal)
+    expect not Exact.is_less(suggestion.expected_frames, afresh.expected_frames)
+  }
+}
