@@ -15,6 +15,13 @@ test "a difference that a float would lose is kept" {
   expect Exact.is_less(one, Exact.add(one, tiny))
 }
 
+test "a wrong answer about fractions wouldn't pass its check" {
+  (half, third) = (Exact.ratio(1, 2), Exact.ratio(1, 3))
+  expect not Exact.ratio(2, 5).is_sum(half, third)
+  expect not Exact.ratio(1, 5).is_product(half, third)
+  expect not half.is_below(half)
+}
+
 // No change below reaches past the horizon, so a curve is constant from there on.
 const horizon = 700
 
