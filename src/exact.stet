@@ -1,5 +1,7 @@
 // Exact arithmetic, by Go's math/big. exact.go answers the port, and knows nothing about runs.
 // Its answers about Fractions are checked on every call, so proofs can rely on them.
+part proofs/exact
+
 import big { Nat }
 
 pub type Whole = Int where it >= 0
@@ -23,6 +25,20 @@ pub spec fn Fraction.bottom(self) -> Int {
 // Whether it's top / bottom.
 pub spec fn Fraction.equals(self, top: Int, bottom: Int) -> Bool {
   bottom > 0 and @top() * bottom == top * @bottom()
+}
+
+pub spec fn Fraction.is_sum_of(self, a: Fraction, b: Fraction) -> Bool {
+  opaque
+  @equals(a.top() * b.bottom() + b.top() * a.bottom(), a.bottom() * b.bottom())
+}
+
+pub spec fn Fraction.is_product_of(self, a: Fraction, b: Fraction) -> Bool {
+  opaque
+  @equals(a.top() * b.top(), a.bottom() * b.bottom())
+}
+
+pub spec fn Fraction.is_less_than(self, other: Fraction) -> Bool {
+  @top() * other.bottom() < other.top() * @bottom()
 }
 
 // A Fraction for each whole time, which never rises as the time grows. It stays in Go, and is
@@ -81,20 +97,20 @@ fn Fraction.is_ratio(self, top: Nat, bottom: Nat) -> Bool {
 }
 
 fn Fraction.is_sum(self, a: Fraction, b: Fraction) -> Bool {
-  claim result == @equals(a.top() * b.bottom() + b.top() * a.bottom(), a.bottom() * b.bottom())
+  claim result == @is_sum_of(a, b)
 
   top = a.numerator.mul(b.denominator).add(b.numerator.mul(a.denominator))
   @is_ratio(top, a.denominator.mul(b.denominator))
 }
 
 fn Fraction.is_product(self, a: Fraction, b: Fraction) -> Bool {
-  claim result == @equals(a.top() * b.top(), a.bottom() * b.bottom())
+  claim result == @is_product_of(a, b)
 
   @is_ratio(a.numerator.mul(b.numerator), a.denominator.mul(b.denominator))
 }
 
 fn Fraction.is_below(self, other: Fraction) -> Bool {
-  claim result == (@top() * other.bottom() < other.top() * @bottom())
+  claim result == @is_less_than(other)
 
   @numerator.mul(other.denominator).compare(other.numerator.mul(@denominator)) < 0
 }

@@ -1,14 +1,10 @@
 // Why one cutoff for each checkpoint loses nothing, and can be found by bisection. This is a
 // theorem about the problem. That the planner computes the same quantity is only tested.
 import ./route { Section }
+import ./strategies { run_count }
 
 // Starting over costs `frames / per` frames until a win.
 pub spec data ResetCost { frames: Int, per: Int }
-
-spec fn run_count(sections: [Section]) -> Int {
-  first = sections.first() else return 1
-  (first.finishes.size + first.failures.size) * run_count(sections[1..])
-}
 
 // The expected frames that are saved by playing on instead of resetting, for a player who chooses
 // well at each later checkpoint. It's multiplied by `cost.per * run_count(remaining)`, to be whole.

@@ -6,9 +6,11 @@
 //
 // The cutoffs depend on X, and X on the cutoffs. So each round works backward from the finish with
 // the last round's X, which falls until it's the least possible (Dinkelbach's method).
+import ./curves
 import ./exact { Exact, Fraction }
 import ./outlooks { Outlook }
 import ./route { FinishTime, Frames, Section }
+import ./strategies { Totals }
 
 pub data Goal { target: Frames, restart_delay: Frames }
 
@@ -17,10 +19,35 @@ pub data Attempt {
   frames: Fraction,  // its expected length, however it ends
 }
 
+// Whether these are the attempt's totals, and it can win.
+pub spec fn Attempt.has(self, totals: Totals) -> Bool {
+  totals.wins > 0
+    and @chance.equals(totals.wins, totals.runs)
+    and @frames.equals(totals.played, totals.runs)
+}
+
 // The expected frames until an attempt wins. Every attempt but the first follows a restart.
 pub fn Attempt.frames_to_win(self, restart_delay: Frames) -> Fraction {
+  claim every totals: Totals {
+    if @has(totals) { result.equals(totals.spent(restart_delay), totals.wins) }
+  }
+
   delay = Exact.ratio(restart_delay, 1)
-  Exact.subtract(Exact.divide(Exact.add(delay, @frames), @chance), delay)
+  length = Exact.add(delay, @frames)
+  reset_cost = Exact.divide(length, @chance)
+  expected = Exact.subtract(reset_cost, delay)
+  prove every totals: Totals {
+    if @has(totals) { expected.equals(totals.spent(restart_delay), totals.wins) }
+  } by {
+    Totals { runs, wins, played } = totals
+    all_frames = restart_delay * runs + played
+    exact.added(length, delay, restart_delay, 1, @frames, played, runs)
+    exact.divided(reset_cost, length, all_frames, runs, @chance, wins, runs)
+    reset_cost.rescaled(all_frames * runs, runs * wins, all_frames, wins)
+    exact.subtracted(expected, reset_cost, all_frames, wins, delay, restart_delay, 1)
+  }
+
+  expected
 }
 
 pub data Plan {
@@ -42,6 +69,14 @@ pub spec fn has_sensible_cutoffs(plan: Plan, target: Int) -> Bool {
   }
 }
 
+// The plan's chance and frames are those of a player who keeps its cutoffs, and that player can
+// win.
+pub spec fn has_true_figures(plan: Plan, sections: [Section], goal: Goal) -> Bool {
+  totals = strategies.totals(sections, :cutoffs(plan.cutoffs), goal.target)
+  plan.attempt.has(totals)
+    and plan.expected_frames.equals(totals.spent(goal.restart_delay), totals.wins)
+}
+
 pub fn best_plan(sections: [Section], goal: Goal) -> Plan {
   claim if succeeds {
     route.is_best_run(sections, result.bests)
@@ -49,6 +84,7 @@ pub fn best_plan(sections: [Section], goal: Goal) -> Plan {
       and has_sensible_cutoffs(result, goal.target)
   }
 
+  claim if succeeds and curves.are_right() { has_true_figures(result, sections, goal) }
   claim if fails { route.is_unbeatable(sections, goal.target) }
 
   var expected_frames = work_backward(sections, goal, none).expected_frames
@@ -68,6 +104,7 @@ fn work_backward(sections: [Section], goal: Goal, expected_frames: read Fraction
       and has_sensible_cutoffs(result, goal.target)
   }
 
+  claim if succeeds and curves.are_right() { has_true_figures(result, sections, goal) }
   claim if fails { route.is_unbeatable(sections, goal.target) }
 
   bests = route.winning_run(sections, goal.target)
@@ -77,12 +114,35 @@ fn work_backward(sections: [Section], goal: Goal, expected_frames: read Fraction
   var outlook = Outlook.at_finish()
   var cutoffs = List.filled(sections.size, 0)
   for i in reverse 0..sections.size {
+    invariant cutoffs.size == sections.size
+    invariant outlooks.is_outlook(
+      outlook.chance.formula,
+      outlook.play.formula,
+      sections[i..],
+      cutoffs[i..],
+      bests[..i].sum(),
+      spare,
+      goal.target,
+    )
+
     allowance = if reset_cost is some(cost) { outlook.allowance(spare, cost) } else { spare }
     cutoffs[i] = bests[..i + 1].sum() + allowance
+    proof outlooks.one_section_earlier(
+      outlook.chance.formula,
+      outlook.play.formula,
+      sections[i..],
+      cutoffs[i..],
+      bests[i],
+      allowance,
+      bests[..i].sum(),
+      spare,
+      goal.target,
+    )
     outlook.reset_after(allowance)
     outlook.step_back(sections[i], bests[i])
   }
 
+  proof strategies.can_win(sections, cutoffs, bests, 0, goal.target)
   attempt = Attempt { chance: outlook.chance.at(0), frames: outlook.play.at(0) }
   Plan { bests, cutoffs, attempt, expected_frames: attempt.frames_to_win(goal.restart_delay) }
 }

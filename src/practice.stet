@@ -49,8 +49,8 @@ fn flawless_attempts(sections: [Section], plan: Plan) -> List<Attempt> {
     best = Exact.ratio(plan.bests[i], 1)
     through_section = Exact.add(played, Exact.multiply(reached, best))
     attempts.push(Attempt {
-      chance: arrivals.weigh(ends[i].chance),
-      frames: Exact.add(through_section, arrivals.weigh(ends[i].play)),
+      chance: ends[i].chance.weighed_by(arrivals),
+      frames: Exact.add(through_section, ends[i].play.weighed_by(arrivals)),
     })
 
     mean = Exact.ratio(section.total_frames(), section.tries())
