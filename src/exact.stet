@@ -67,7 +67,7 @@ pub port Exact {
     guarded claim a.is_product(result, b)
 
   is_less(a: Fraction, b: Fraction) readonly -> Bool
-    guarded claim result == a.is_below(b)
+    guarded claim is_comparison(result, a, b)
 
   Curve.constant(value: Whole) -> Curve
   Curve.duplicate(self) -> Curve
@@ -109,8 +109,8 @@ fn Fraction.is_product(self, a: Fraction, b: Fraction) -> Bool {
   @is_ratio(a.numerator.mul(b.numerator), a.denominator.mul(b.denominator))
 }
 
-fn Fraction.is_below(self, other: Fraction) -> Bool {
-  claim result == @is_less_than(other)
+fn is_comparison(answer: Bool, a: Fraction, b: Fraction) -> Bool {
+  claim result == (answer == a.is_less_than(b))
 
-  @numerator.mul(other.denominator).compare(other.numerator.mul(@denominator)) < 0
+  answer == (a.numerator.mul(b.denominator).compare(b.numerator.mul(a.denominator)) < 0)
 }

@@ -19,7 +19,7 @@ test "a wrong answer about fractions wouldn't pass its check" {
   (half, third) = (Exact.ratio(1, 2), Exact.ratio(1, 3))
   expect not Exact.ratio(2, 5).is_sum(half, third)
   expect not Exact.ratio(1, 5).is_product(half, third)
-  expect not half.is_below(half)
+  expect not is_comparison(true, half, half) and not is_comparison(false, third, half)
 }
 
 // No change below reaches past the horizon, so a curve is constant from there on.

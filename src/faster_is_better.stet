@@ -1,5 +1,5 @@
-// Why one cutoff for each checkpoint loses nothing, and can be found by bisection. This is a
-// theorem about the problem. That the planner computes the same quantity is only tested.
+// Why one cutoff for each checkpoint loses nothing, and can be found by bisection. `best_plan`
+// claims that its cutoffs are where `is_worth_continuing` turns false.
 import ./route { Section }
 import ./strategies { run_count }
 
@@ -12,6 +12,16 @@ pub spec fn saving(remaining: [Section], elapsed: Int, target: Int, cost: ResetC
   next = remaining.first() else return if elapsed < target { cost.frames } else { 0 }
   next.finishes.sum(time => max(saving(remaining[1..], elapsed + time, target, cost), 0))
     - (next.finishes.sum() + next.failures.sum()) * cost.per * run_count(remaining[1..])
+}
+
+// A tie with resetting is continued. With no sections left, it says whether the run has won.
+pub spec fn is_worth_continuing(
+  remaining: [Section],
+  elapsed: Int,
+  target: Int,
+  cost: ResetCost,
+) -> Bool {
+  if remaining.size == 0 { elapsed < target } else { saving(remaining, elapsed, target, cost) >= 0 }
 }
 
 pub proof fn faster_is_never_worse(

@@ -67,13 +67,40 @@ pub fn Outlook.step_back(edit self, section: Section, best: FinishTime) {
   @play.average_ahead(losses, section.total_frames(), section.tries())
 }
 
+// Whether the frames still to play are at most the chance of winning times the cost of a reset.
+pub spec fn pays(chance: Formula, play: Formula, behind: Int, reset_cost: Fraction) -> Bool {
+  play.top(behind) * (chance.bottom() * reset_cost.bottom())
+    <= chance.top(behind) * reset_cost.top() * play.bottom()
+}
+
+pub spec fn is_last_to_pay(
+  chance: Formula,
+  play: Formula,
+  behind: Int,
+  spare: Int,
+  reset_cost: Fraction,
+) -> Bool {
+  0 <= behind <= spare
+    and (behind == 0 or pays(chance, play, behind, reset_cost))
+    and (behind == spare or not pays(chance, play, behind + 1, reset_cost))
+}
+
 // Returns how far behind a run can be and still be worth continuing. Being further behind is never
 // better, so that's found by bisection. Best pace is always continued, or no run could win.
 pub fn Outlook.allowance(self, spare: Whole, reset_cost: Fraction) -> Whole {
   claim result <= spare
+  claim if curves.are_right() {
+    is_last_to_pay(@chance.formula, @play.formula, result, spare, reset_cost)
+  }
 
   var low = 0, high = Int(spare)
   while low < high {
+    invariant 0 <= low <= high <= spare
+    invariant if curves.are_right() {
+      (low == 0 or pays(@chance.formula, @play.formula, low, reset_cost))
+        and (high == spare or not pays(@chance.formula, @play.formula, high + 1, reset_cost))
+    }
+
     middle = high - (high - low) / 2
     if @is_worth_continuing(middle, reset_cost) { low = middle } else { high = middle - 1 }
   }
@@ -82,5 +109,15 @@ pub fn Outlook.allowance(self, spare: Whole, reset_cost: Fraction) -> Whole {
 }
 
 fn Outlook.is_worth_continuing(self, behind: Whole, reset_cost: Fraction) -> Bool {
-  not Exact.is_less(Exact.multiply(@chance.at(behind), reset_cost), @play.at(behind))
+  claim if curves.are_right() {
+    result == pays(@chance.formula, @play.formula, behind, reset_cost)
+  }
+
+  (chance, play) = (@chance.at(behind), @play.at(behind))
+  saved = Exact.multiply(chance, reset_cost)
+  proof if curves.are_right() {
+    compares_as_pays(@chance.formula, @play.formula, behind, reset_cost, chance, play, saved)
+  }
+
+  not Exact.is_less(saved, play)
 }

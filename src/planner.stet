@@ -6,11 +6,14 @@
 //
 // The cutoffs depend on X, and X on the cutoffs. So each round works backward from the finish with
 // the last round's X, which falls until it's the least possible (Dinkelbach's method).
-import ./curves
+part proofs/planner
+
+import ./curves { Formula }
 import ./exact { Exact, Fraction }
+import ./faster_is_better { ResetCost, faster_is_never_worse, is_worth_continuing, saving }
 import ./outlooks { Outlook }
 import ./route { FinishTime, Frames, Section }
-import ./strategies { Totals }
+import ./strategies { Strategy, Totals, played, run_count, wins }
 
 pub data Goal { target: Frames, restart_delay: Frames }
 
@@ -77,6 +80,22 @@ pub spec fn has_true_figures(plan: Plan, sections: [Section], goal: Goal) -> Boo
     and plan.expected_frames.equals(totals.spent(goal.restart_delay), totals.wins)
 }
 
+// Starting over costs the restart delay, and then the expected frames until a win.
+pub spec fn cost_of_reset(expected_frames: Fraction, goal: Goal) -> ResetCost {
+  per = expected_frames.bottom()
+  ResetCost { frames: expected_frames.top() + goal.restart_delay * per, per }
+}
+
+// At every checkpoint and time, the plan says to continue exactly when that's as good as resetting.
+pub spec fn has_right_advice(plan: Plan, sections: [Section], goal: Goal) -> Bool {
+  cost = cost_of_reset(plan.expected_frames, goal)
+  plan.cutoffs.size == sections.size and every i, cutoff in plan.cutoffs {
+    every elapsed: Int {
+      (elapsed <= cutoff) == is_worth_continuing(sections[i + 1..], elapsed, goal.target, cost)
+    }
+  }
+}
+
 pub fn best_plan(sections: [Section], goal: Goal) -> Plan {
   claim if succeeds {
     route.is_best_run(sections, result.bests)
@@ -85,13 +104,21 @@ pub fn best_plan(sections: [Section], goal: Goal) -> Plan {
   }
 
   claim if succeeds and curves.are_right() { has_true_figures(result, sections, goal) }
+  claim if succeeds and curves.are_right() { has_right_advice(result, sections, goal) }
   claim if fails { route.is_unbeatable(sections, goal.target) }
 
-  var expected_frames = work_backward(sections, goal, none).expected_frames
+  var previous = work_backward(sections, goal, none)
   loop {
-    plan = work_backward(sections, goal, expected_frames)
-    if plan.expected_frames == expected_frames { return plan }
-    expected_frames = plan.expected_frames
+    invariant if curves.are_right() { has_true_figures(previous, sections, goal) }
+
+    proof if curves.are_right() { own_cost(sections, goal, previous) }
+    plan = work_backward(sections, goal, previous.expected_frames)
+    if plan.expected_frames == previous.expected_frames {
+      proof if curves.are_right() { advice_is_right(sections, goal, plan) }
+      return plan
+    }
+
+    previous = plan
   }
 }
 
@@ -105,11 +132,18 @@ fn work_backward(sections: [Section], goal: Goal, expected_frames: read Fraction
   }
 
   claim if succeeds and curves.are_right() { has_true_figures(result, sections, goal) }
+  claim if succeeds and curves.are_right() and expected_frames is some(frames) {
+    cost = cost_of_reset(frames, goal)
+    if saving(sections, 0, goal.target, cost) >= 0 {
+      follows_savings(sections, result.cutoffs, goal.target, cost)
+    }
+  }
+
   claim if fails { route.is_unbeatable(sections, goal.target) }
 
   bests = route.winning_run(sections, goal.target)
   spare = goal.target - 1 - bests.sum()  // A tie doesn't beat the target.
-  reset_cost = expected_frames.map(frames => Exact.add(frames, Exact.ratio(goal.restart_delay, 1)))
+  reset_cost = expected_frames.map(frames => with_restart(frames, goal))
 
   var outlook = Outlook.at_finish()
   var cutoffs = List.filled(sections.size, 0)
@@ -124,9 +158,33 @@ fn work_backward(sections: [Section], goal: Goal, expected_frames: read Fraction
       spare,
       goal.target,
     )
+    invariant if curves.are_right() and expected_frames is some(frames) {
+      cost = cost_of_reset(frames, goal)
+      if saving(sections, 0, goal.target, cost) >= 0 {
+        follows_savings(sections[i..], cutoffs[i..], goal.target, cost)
+      }
+    }
 
     allowance = if reset_cost is some(cost) { outlook.allowance(spare, cost) } else { spare }
     cutoffs[i] = bests[..i + 1].sum() + allowance
+    proof if curves.are_right()
+        and expected_frames is some(frames)
+        and reset_cost is some(fraction)
+        and saving(sections, 0, goal.target, cost_of_reset(frames, goal)) >= 0 {
+      bisection_finds_the_cutoff(
+        sections,
+        bests,
+        cutoffs,
+        i,
+        outlook.chance.formula,
+        outlook.play.formula,
+        allowance,
+        goal.target,
+        fraction,
+        cost_of_reset(frames, goal),
+      )
+    }
+
     proof outlooks.one_section_earlier(
       outlook.chance.formula,
       outlook.play.formula,
@@ -145,4 +203,22 @@ fn work_backward(sections: [Section], goal: Goal, expected_frames: read Fraction
   proof strategies.can_win(sections, cutoffs, bests, 0, goal.target)
   attempt = Attempt { chance: outlook.chance.at(0), frames: outlook.play.at(0) }
   Plan { bests, cutoffs, attempt, expected_frames: attempt.frames_to_win(goal.restart_delay) }
+}
+
+fn with_restart(expected_frames: Fraction, goal: Goal) -> Fraction {
+  spec cost = cost_of_reset(expected_frames, goal)
+  claim result.equals(cost.frames, cost.per)
+
+  delay = Exact.ratio(goal.restart_delay, 1)
+  sum = Exact.add(expected_frames, delay)
+  proof exact.added(
+    sum,
+    expected_frames,
+    expected_frames.top(),
+    cost.per,
+    delay,
+    goal.restart_delay,
+    1,
+  )
+  sum
 }

@@ -64,3 +64,48 @@ proof fn averaged(later: Formula, section: Section, best: Int, extra: Int, behin
   claim average_over(later, section, best, extra).top(behind)
     == extra * later.bottom() + section.finishes.sum(time => later.top(behind + time - best))
 }
+
+proof fn compares_as_pays(
+  chances: Formula,
+  plays: Formula,
+  behind: Int,
+  reset_cost: Fraction,
+  chance: Fraction,
+  play: Fraction,
+  saved: Fraction,
+) {
+  require chance.equals(chances.top(behind), chances.bottom()),
+    play.equals(plays.top(behind), plays.bottom())
+  require saved.is_product_of(chance, reset_cost)
+  claim saved.is_less_than(play) == not pays(chances, plays, behind, reset_cost)
+
+  (top, bottom) = (reset_cost.top(), reset_cost.bottom())
+  exact.multiplied(saved, chance, chances.top(behind), chances.bottom(), reset_cost, top, bottom)
+  exact.compared(
+    saved,
+    chances.top(behind) * top,
+    chances.bottom() * bottom,
+    play,
+    plays.top(behind),
+    plays.bottom(),
+  )
+}
+
+pub proof fn pays_at_cost(
+  chance: Formula,
+  play: Formula,
+  behind: Int,
+  reset_cost: Fraction,
+  frames: Int,
+  per: Int,
+) {
+  require reset_cost.equals(frames, per), chance.bottom() == play.bottom(), play.bottom() > 0
+  claim pays(chance, play, behind, reset_cost)
+    == (per * play.top(behind) <= frames * chance.top(behind))
+
+  (won, length) = (chance.top(behind), play.top(behind))
+  exact.cancel(won * reset_cost.top(), length * reset_cost.bottom(), play.bottom())
+  exact.cancel(won * reset_cost.top(), length * reset_cost.bottom(), per)
+  multiply_both_sides(reset_cost.top() * per, frames * reset_cost.bottom(), won)
+  exact.cancel(frames * won, per * length, reset_cost.bottom())
+}

@@ -1,0 +1,292 @@
+part of planner
+
+// Whether each cutoff is the last time that's worth continuing from.
+spec fn follows_savings(
+  remaining: [Section],
+  cutoffs: [Int],
+  target: Int,
+  cost: ResetCost,
+) -> Bool {
+  if remaining.size == 0 { return cutoffs.size == 0 }
+  cutoffs.size > 0
+    and is_worth_continuing(remaining[1..], cutoffs[0], target, cost)
+    and not is_worth_continuing(remaining[1..], cutoffs[0] + 1, target, cost)
+    and follows_savings(remaining[1..], cutoffs[1..], target, cost)
+}
+
+proof fn holds_at_every_time(
+  sections: [Section],
+  cutoffs: [Int],
+  target: Int,
+  cost: ResetCost,
+  i: Int,
+  elapsed: Int,
+) {
+  require follows_savings(sections, cutoffs, target, cost), cost.frames >= 0, 0 <= i < sections.size
+  claim i < cutoffs.size
+    and (elapsed <= cutoffs[i]) == is_worth_continuing(sections[i + 1..], elapsed, target, cost)
+
+  if i > 0 {
+    holds_at_every_time(sections[1..], cutoffs[1..], target, cost, i - 1, elapsed)
+  } else if elapsed <= cutoffs[0] {
+    faster_is_never_worse(sections[1..], elapsed, cutoffs[0], target, cost)
+  } else {
+    faster_is_never_worse(sections[1..], cutoffs[0] + 1, elapsed, target, cost)
+  }
+}
+
+// A player who keeps such cutoffs gets all of the saving.
+proof fn saving_is_reached(
+  remaining: [Section],
+  cutoffs: [Int],
+  elapsed: Int,
+  target: Int,
+  cost: ResetCost,
+) {
+  require follows_savings(remaining, cutoffs, target, cost), cost.frames >= 0
+  claim saving(remaining, elapsed, target, cost)
+    == gain(remaining, :cutoffs(cutoffs), elapsed, target, cost)
+
+  if remaining.first() is some(next) {
+    strategy = Strategy.cutoffs(cutoffs)
+    gain_by_section(remaining, strategy, elapsed, target, cost)
+    prove every time in next.finishes {
+      max(saving(remaining[1..], elapsed + time, target, cost), 0)
+        == gain_after(remaining[1..], strategy, elapsed, time, target, cost)
+    } by {
+      saving_is_reached(remaining[1..], cutoffs[1..], elapsed + time, target, cost)
+      holds_at_every_time(remaining, cutoffs, target, cost, 0, elapsed + time)
+    }
+  }
+}
+
+// What a strategy saves, on the same scale as `saving`.
+spec fn gain(
+  remaining: [Section],
+  strategy: Strategy,
+  elapsed: Int,
+  target: Int,
+  cost: ResetCost,
+) -> Int {
+  cost.frames * wins(remaining, strategy, elapsed, target)
+    - cost.per * played(remaining, strategy, elapsed)
+}
+
+spec fn gain_after(
+  later: [Section],
+  strategy: Strategy,
+  elapsed: Int,
+  time: Int,
+  target: Int,
+  cost: ResetCost,
+) -> Int {
+  if not strategy.continues(elapsed, time) { return 0 }
+  gain(later, strategy.onward(time), elapsed + time, target, cost)
+}
+
+proof fn gain_by_section(
+  remaining: [Section],
+  strategy: Strategy,
+  elapsed: Int,
+  target: Int,
+  cost: ResetCost,
+) {
+  require remaining.size > 0
+
+  spec next = remaining[0]
+  claim gain(remaining, strategy, elapsed, target, cost)
+    == next.finishes.sum(time => gain_after(remaining[1..], strategy, elapsed, time, target, cost))
+      - (next.finishes.sum() + next.failures.sum()) * cost.per * run_count(remaining[1..])
+
+  later = remaining[1..]
+  sum_of_difference(
+    next.finishes,
+    cost.frames,
+    time => if strategy.continues(elapsed, time) {
+      wins(later, strategy.onward(time), elapsed + time, target)
+    } else {
+      0
+    },
+    cost.per,
+    time => if strategy.continues(elapsed, time) {
+      played(later, strategy.onward(time), elapsed + time)
+    } else {
+      0
+    },
+    time => gain_after(later, strategy, elapsed, time, target, cost),
+  )
+}
+
+proof fn sum_of_difference<T: Exact>(
+  xs: [T],
+  a: Int,
+  f: fn(T) -> Int,
+  b: Int,
+  g: fn(T) -> Int,
+  whole: fn(T) -> Int,
+) {
+  require every x in xs { whole(x) == a * f(x) - b * g(x) }
+  claim xs.sum(whole) == a * xs.sum(f) - b * xs.sum(g)
+
+  if xs.size > 0 { sum_of_difference(xs[..xs.size - 1], a, f, b, g, whole) }
+}
+
+// No strategy saves more than `saving`.
+proof fn saving_is_the_most(
+  remaining: [Section],
+  strategy: Strategy,
+  elapsed: Int,
+  target: Int,
+  cost: ResetCost,
+) {
+  claim gain(remaining, strategy, elapsed, target, cost) <= saving(remaining, elapsed, target, cost)
+
+  if remaining.first() is some(next) {
+    gain_by_section(remaining, strategy, elapsed, target, cost)
+    prove every time in next.finishes {
+      gain_after(remaining[1..], strategy, elapsed, time, target, cost)
+        <= max(saving(remaining[1..], elapsed + time, target, cost), 0)
+    } by {
+      saving_is_the_most(remaining[1..], strategy.onward(time), elapsed + time, target, cost)
+    }
+  }
+}
+
+proof fn hopeless_is_reset(
+  remaining: [Section],
+  bests: [FinishTime],
+  elapsed: Int,
+  target: Int,
+  cost: ResetCost,
+) {
+  require route.is_best_run(remaining, bests), elapsed + bests.sum() >= target, cost.per > 0
+  claim not is_worth_continuing(remaining, elapsed, target, cost)
+  claim run_count(remaining) > 0
+
+  if remaining.first() is some(next) {
+    hopeless_is_reset(remaining[1..], bests[1..], elapsed + bests[0], target, cost)
+    prove every time in next.finishes {
+      max(saving(remaining[1..], elapsed + time, target, cost), 0) == 0
+    } by {
+      hopeless_is_reset(remaining[1..], bests[1..], elapsed + time, target, cost)
+    }
+
+    prove next.finishes.sum() + next.failures.sum() > 0
+    prove (next.finishes.sum() + next.failures.sum()) * cost.per * run_count(remaining[1..]) > 0
+  }
+}
+
+// If it's worth starting, it's worth continuing at best pace.
+proof fn best_pace_is_continued(
+  remaining: [Section],
+  bests: [FinishTime],
+  elapsed: Int,
+  target: Int,
+  cost: ResetCost,
+  done: Int,
+) {
+  require route.is_best_run(remaining, bests), cost.per > 0, cost.frames >= 0
+  require saving(remaining, elapsed, target, cost) >= 0, 0 <= done <= remaining.size
+  claim saving(remaining[done..], elapsed + bests[..done].sum(), target, cost) >= 0
+
+  if done > 0 {
+    next = remaining[0]
+    if saving(remaining[1..], elapsed + bests[0], target, cost) < 0 {
+      prove every time in next.finishes {
+        max(saving(remaining[1..], elapsed + time, target, cost), 0) == 0
+      } by {
+        faster_is_never_worse(remaining[1..], elapsed + bests[0], elapsed + time, target, cost)
+      }
+
+      hopeless_is_reset(remaining[1..], bests[1..], target, target, cost)
+      prove next.finishes.sum() + next.failures.sum() > 0
+      prove (next.finishes.sum() + next.failures.sum()) * cost.per * run_count(remaining[1..]) > 0
+      prove false
+    }
+
+    best_pace_is_continued(remaining[1..], bests[1..], elapsed + bests[0], target, cost, done - 1)
+    prove bests[..done].sum() == bests[0] + bests[1..][..done - 1].sum()
+  }
+}
+
+// Where the outlook stops paying is where the saving turns negative.
+proof fn bisection_finds_the_cutoff(
+  sections: [Section],
+  bests: [FinishTime],
+  cutoffs: [Int],
+  i: Int,
+  chance: Formula,
+  play: Formula,
+  allowance: Int,
+  target: Int,
+  reset_cost: Fraction,
+  cost: ResetCost,
+) {
+  require route.is_best_run(sections, bests), 0 <= i < sections.size, cutoffs.size == sections.size
+
+  spec spare = target - 1 - bests.sum()
+  spec pace = bests[..i + 1].sum()
+
+  require reset_cost.equals(cost.frames, cost.per),
+    cost.frames >= 0,
+    saving(sections, 0, target, cost) >= 0
+  require follows_savings(sections[i + 1..], cutoffs[i + 1..], target, cost)
+  require outlooks.is_outlook(
+    chance,
+    play,
+    sections[i + 1..],
+    cutoffs[i + 1..],
+    pace,
+    spare,
+    target,
+  )
+  require outlooks.is_last_to_pay(chance, play, allowance, spare, reset_cost)
+  require cutoffs[i] == pace + allowance
+
+  claim follows_savings(sections[i..], cutoffs[i..], target, cost)
+
+  later = sections[i + 1..]
+  prove route.is_best_run(later, bests[i + 1..])
+  prove bests.sum() == pace + bests[i + 1..].sum()
+  hopeless_is_reset(later, bests[i + 1..], pace + spare + 1, target, cost)
+  best_pace_is_continued(sections, bests, 0, target, cost, i + 1)
+  prove every behind in 0..=spare {
+    outlooks.pays(chance, play, behind, reset_cost)
+      == (saving(later, pace + behind, target, cost) >= 0)
+  } by {
+    saving_is_reached(later, cutoffs[i + 1..], pace + behind, target, cost)
+    outlooks.pays_at_cost(chance, play, behind, reset_cost, cost.frames, cost.per)
+  }
+
+  prove is_worth_continuing(later, pace + allowance, target, cost)
+  prove not is_worth_continuing(later, pace + allowance + 1, target, cost)
+}
+
+// At the reset cost of a plan's own cutoffs, an attempt saves the restart delay.
+proof fn own_cost(sections: [Section], goal: Goal, plan: Plan) {
+  require has_true_figures(plan, sections, goal)
+
+  spec cost = cost_of_reset(plan.expected_frames, goal)
+  claim gain(sections, :cutoffs(plan.cutoffs), 0, goal.target, cost)
+    == goal.restart_delay * run_count(sections) * cost.per
+  claim saving(sections, 0, goal.target, cost) >= 0
+
+  saving_is_the_most(sections, :cutoffs(plan.cutoffs), 0, goal.target, cost)
+}
+
+proof fn advice_is_right(sections: [Section], goal: Goal, plan: Plan) {
+  spec cost = cost_of_reset(plan.expected_frames, goal)
+
+  require follows_savings(sections, plan.cutoffs, goal.target, cost),
+    plan.cutoffs.size == sections.size
+
+  claim has_right_advice(plan, sections, goal)
+
+  prove every i, cutoff in plan.cutoffs {
+    every elapsed: Int {
+      (elapsed <= cutoff) == is_worth_continuing(sections[i + 1..], elapsed, goal.target, cost)
+    }
+  } by {
+    holds_at_every_time(sections, plan.cutoffs, goal.target, cost, i, elapsed)
+  }
+}
