@@ -96,6 +96,15 @@ pub spec fn has_right_advice(plan: Plan, sections: [Section], goal: Goal) -> Boo
   }
 }
 
+// No way of resetting has fewer expected frames until a win.
+pub spec fn is_quickest(plan: Plan, sections: [Section], goal: Goal) -> Bool {
+  every strategy: Strategy {
+    other = strategies.totals(sections, strategy, goal.target)
+    plan.expected_frames.top() * other.wins
+      <= other.spent(goal.restart_delay) * plan.expected_frames.bottom()
+  }
+}
+
 pub fn best_plan(sections: [Section], goal: Goal) -> Plan {
   claim if succeeds {
     route.is_best_run(sections, result.bests)
@@ -105,6 +114,7 @@ pub fn best_plan(sections: [Section], goal: Goal) -> Plan {
 
   claim if succeeds and curves.are_right() { has_true_figures(result, sections, goal) }
   claim if succeeds and curves.are_right() { has_right_advice(result, sections, goal) }
+  claim if succeeds and curves.are_right() { is_quickest(result, sections, goal) }
   claim if fails { route.is_unbeatable(sections, goal.target) }
 
   var previous = work_backward(sections, goal, none)
@@ -114,7 +124,11 @@ pub fn best_plan(sections: [Section], goal: Goal) -> Plan {
     proof if curves.are_right() { own_cost(sections, goal, previous) }
     plan = work_backward(sections, goal, previous.expected_frames)
     if plan.expected_frames == previous.expected_frames {
-      proof if curves.are_right() { advice_is_right(sections, goal, plan) }
+      proof if curves.are_right() {
+        advice_is_right(sections, goal, plan)
+        nothing_is_quicker(sections, goal, plan)
+      }
+
       return plan
     }
 

@@ -290,3 +290,21 @@ proof fn advice_is_right(sections: [Section], goal: Goal, plan: Plan) {
     holds_at_every_time(sections, plan.cutoffs, goal.target, cost, i, elapsed)
   }
 }
+
+proof fn nothing_is_quicker(sections: [Section], goal: Goal, plan: Plan) {
+  spec cost = cost_of_reset(plan.expected_frames, goal)
+
+  require has_true_figures(plan, sections, goal),
+    follows_savings(sections, plan.cutoffs, goal.target, cost)
+
+  claim is_quickest(plan, sections, goal)
+
+  own_cost(sections, goal, plan)
+  saving_is_reached(sections, plan.cutoffs, 0, goal.target, cost)
+  prove every strategy: Strategy {
+    other = strategies.totals(sections, strategy, goal.target)
+    plan.expected_frames.top() * other.wins <= other.spent(goal.restart_delay) * cost.per
+  } by {
+    saving_is_the_most(sections, strategy, 0, goal.target, cost)
+  }
+}
