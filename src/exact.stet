@@ -89,6 +89,13 @@ pub port Exact {
   Distribution.delay(edit self, offsets: [Whole], divisor: Positive, last: Whole)
 }
 
+// Unlike `==`, this doesn't rely on Go's lowest terms.
+pub fn Fraction.has_value_of(self, other: Fraction) -> Bool {
+  claim result == @equals(other.top(), other.bottom())
+
+  @is_ratio(other.numerator, other.denominator)
+}
+
 fn Fraction.is_ratio(self, top: Nat, bottom: Nat) -> Bool {
   require not bottom.is_zero()
   claim result == @equals(top.value(), bottom.value())

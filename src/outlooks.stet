@@ -89,6 +89,7 @@ pub spec fn is_last_to_pay(
 // better, so that's found by bisection. Best pace is always continued, or no run could win.
 pub fn Outlook.allowance(self, spare: Whole, reset_cost: Fraction) -> Whole {
   claim result <= spare
+  claim Outlook.is_worth_continuing.calls.size <= spare  // So the bisection ends.
   claim if curves.are_right() {
     is_last_to_pay(@chance.formula, @play.formula, result, spare, reset_cost)
   }
@@ -96,6 +97,7 @@ pub fn Outlook.allowance(self, spare: Whole, reset_cost: Fraction) -> Whole {
   var low = 0, high = Int(spare)
   while low < high {
     invariant 0 <= low <= high <= spare
+    invariant Outlook.is_worth_continuing.calls.size + high - low <= spare
     invariant if curves.are_right() {
       (low == 0 or pays(@chance.formula, @play.formula, low, reset_cost))
         and (high == spare or not pays(@chance.formula, @play.formula, high + 1, reset_cost))

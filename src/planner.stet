@@ -117,24 +117,47 @@ pub fn best_plan(sections: [Section], goal: Goal) -> Plan {
   claim if succeeds and curves.are_right() { is_quickest(result, sections, goal) }
   claim if fails { route.is_unbeatable(sections, goal.target) }
 
+  // The search ends, whatever Go answers. `terminates` would need each call of Go to return.
+  claim work_backward.calls.size <= 2 + sections.size * goal.target
+
+  // The chance that's divided by is above 0, and only a fault in Go can stall the search.
+  claim before Attempt.frames_to_win(attempt, _) {
+    if curves.are_right() { attempt.chance.top() > 0 }
+  }
+
+  claim before stalled() { not curves.are_right() }
+
   var previous = work_backward(sections, goal, none)
+  prove every cutoff in previous.cutoffs { 0 <= cutoff <= goal.target }
+  proof sum_bounds(previous.cutoffs, cutoff => cutoff, 0, goal.target)
+  proof first_round_is_lenient(sections, goal, previous)
   loop {
-    invariant if curves.are_right() { has_true_figures(previous, sections, goal) }
+    invariant work_backward.calls.size + previous.cutoffs.sum() <= 1 + sections.size * goal.target
+    invariant previous.cutoffs.size == sections.size
+      and every cutoff in previous.cutoffs { cutoff >= 0 }
+    invariant if curves.are_right() {
+      has_true_figures(previous, sections, goal) and is_lenient(previous, sections, goal)
+    }
 
     proof if curves.are_right() { own_cost(sections, goal, previous) }
     plan = work_backward(sections, goal, previous.expected_frames)
-    if plan.expected_frames == previous.expected_frames {
-      proof if curves.are_right() {
-        advice_is_right(sections, goal, plan)
-        nothing_is_quicker(sections, goal, plan)
-      }
-
-      return plan
-    }
-
+    proof if curves.are_right() { next_round(sections, goal, previous, plan) }
+    if plan.expected_frames.has_value_of(previous.expected_frames) { return plan }
+    if not is_stricter(plan.cutoffs, previous.cutoffs) { stalled() }
     previous = plan
   }
 }
+
+// A cheaper reset never makes a cutoff later, so each round but the last makes one earlier.
+fn is_stricter(cutoffs: [Int], previous: [Int]) -> Bool {
+  require cutoffs.size == previous.size
+  claim result == (cutoffs != previous and every i in 0..cutoffs.size { cutoffs[i] <= previous[i] })
+  claim if result { cutoffs.sum() < previous.sum() }
+
+  cutoffs != previous and every i, cutoff in cutoffs { cutoff <= previous[i] }
+}
+
+fn stalled() -> never { panic("Go's answers contradict each other") }
 
 // Returns the cutoffs that would be best if a fresh attempt were `expected_frames` from a win. With
 // none, only hopeless runs are reset.
@@ -146,6 +169,10 @@ fn work_backward(sections: [Section], goal: Goal, expected_frames: read Fraction
   }
 
   claim if succeeds and curves.are_right() { has_true_figures(result, sections, goal) }
+  claim if succeeds and expected_frames is none {
+    every i, cutoff in result.cutoffs { cutoff + result.bests[i + 1..].sum() == goal.target - 1 }
+  }
+
   claim if succeeds and curves.are_right() and expected_frames is some(frames) {
     cost = cost_of_reset(frames, goal)
     if saving(sections, 0, goal.target, cost) >= 0 {
@@ -154,6 +181,9 @@ fn work_backward(sections: [Section], goal: Goal, expected_frames: read Fraction
   }
 
   claim if fails { route.is_unbeatable(sections, goal.target) }
+  claim before Attempt.frames_to_win(attempt, _) {
+    if curves.are_right() { attempt.chance.top() > 0 }
+  }
 
   bests = route.winning_run(sections, goal.target)
   spare = goal.target - 1 - bests.sum()  // A tie doesn't beat the target.
@@ -199,6 +229,8 @@ fn work_backward(sections: [Section], goal: Goal, expected_frames: read Fraction
       )
     }
 
+    prove sections[i..][1..] == sections[i + 1..] and cutoffs[i..][1..] == cutoffs[i + 1..]
+    prove bests[..i].sum() + bests[i] == bests[..i + 1].sum()
     proof outlooks.one_section_earlier(
       outlook.chance.formula,
       outlook.play.formula,
@@ -216,6 +248,10 @@ fn work_backward(sections: [Section], goal: Goal, expected_frames: read Fraction
 
   proof strategies.can_win(sections, cutoffs, bests, 0, goal.target)
   attempt = Attempt { chance: outlook.chance.at(0), frames: outlook.play.at(0) }
+  prove if curves.are_right() {
+    attempt.has(strategies.totals(sections, :cutoffs(cutoffs), goal.target))
+  }
+
   Plan { bests, cutoffs, attempt, expected_frames: attempt.frames_to_win(goal.restart_delay) }
 }
 

@@ -274,6 +274,149 @@ proof fn own_cost(sections: [Section], goal: Goal, plan: Plan) {
   saving_is_the_most(sections, :cutoffs(plan.cutoffs), 0, goal.target, cost)
 }
 
+// A costlier reset never makes continuing save less.
+proof fn saving_grows_with_cost(
+  remaining: [Section],
+  elapsed: Int,
+  target: Int,
+  cheap: ResetCost,
+  dear: ResetCost,
+) {
+  require cheap.per > 0, dear.per > 0, cheap.frames * dear.per <= dear.frames * cheap.per
+  claim dear.per * saving(remaining, elapsed, target, cheap)
+    <= cheap.per * saving(remaining, elapsed, target, dear)
+  claim if is_worth_continuing(remaining, elapsed, target, cheap) {
+    is_worth_continuing(remaining, elapsed, target, dear)
+  }
+
+  if remaining.first() is some(next) {
+    later = remaining[1..]
+    prove every time in next.finishes {
+      dear.per * max(saving(later, elapsed + time, target, cheap), 0)
+        <= cheap.per * max(saving(later, elapsed + time, target, dear), 0)
+    } by {
+      saving_grows_with_cost(later, elapsed + time, target, cheap, dear)
+    }
+
+    sum_of_difference(
+      next.finishes,
+      cheap.per,
+      time => max(saving(later, elapsed + time, target, dear), 0),
+      dear.per,
+      time => max(saving(later, elapsed + time, target, cheap), 0),
+      time => cheap.per * max(saving(later, elapsed + time, target, dear), 0)
+        - dear.per * max(saving(later, elapsed + time, target, cheap), 0),
+    )
+    prove next.finishes.sum(
+      time => cheap.per * max(saving(later, elapsed + time, target, dear), 0)
+        - dear.per * max(saving(later, elapsed + time, target, cheap), 0)
+    ) >= 0
+  }
+}
+
+// At its own cost, the plan resets no run that's worth continuing.
+spec fn is_lenient(plan: Plan, sections: [Section], goal: Goal) -> Bool {
+  cost = cost_of_reset(plan.expected_frames, goal)
+  plan.cutoffs.size == sections.size and every i, cutoff in plan.cutoffs {
+    not is_worth_continuing(sections[i + 1..], cutoff + 1, goal.target, cost)
+  }
+}
+
+proof fn first_round_is_lenient(sections: [Section], goal: Goal, plan: Plan) {
+  require route.is_best_run(sections, plan.bests), plan.cutoffs.size == sections.size
+  require every i, cutoff in plan.cutoffs { cutoff + plan.bests[i + 1..].sum() == goal.target - 1 }
+  claim is_lenient(plan, sections, goal)
+
+  cost = cost_of_reset(plan.expected_frames, goal)
+  prove every i, cutoff in plan.cutoffs {
+    not is_worth_continuing(sections[i + 1..], cutoff + 1, goal.target, cost)
+  } by {
+    hopeless_is_reset(sections[i + 1..], plan.bests[i + 1..], cutoff + 1, goal.target, cost)
+  }
+}
+
+// A round either changes nothing, and then it's the best plan, or it makes a cutoff earlier.
+proof fn next_round(sections: [Section], goal: Goal, previous: Plan, plan: Plan) {
+  spec old_cost = cost_of_reset(previous.expected_frames, goal)
+  spec is_settled =
+    plan.expected_frames.equals(previous.expected_frames.top(), previous.expected_frames.bottom())
+
+  require has_true_figures(previous, sections, goal), is_lenient(previous, sections, goal)
+  require has_true_figures(plan, sections, goal), plan.cutoffs.size == sections.size
+  require follows_savings(sections, plan.cutoffs, goal.target, old_cost)
+
+  claim is_lenient(plan, sections, goal)
+  claim every i in 0..sections.size { plan.cutoffs[i] <= previous.cutoffs[i] }
+  claim is_settled or plan.cutoffs != previous.cutoffs
+  claim if is_settled {
+    has_right_advice(plan, sections, goal) and is_quickest(plan, sections, goal)
+  }
+
+  cost = cost_of_reset(plan.expected_frames, goal)
+  nothing_is_lost(sections, goal, previous, plan)
+  prove every i, cutoff in plan.cutoffs {
+    cutoff <= previous.cutoffs[i]
+      and not is_worth_continuing(sections[i + 1..], cutoff + 1, goal.target, cost)
+  } by {
+    holds_at_every_time(sections, plan.cutoffs, goal.target, old_cost, i, previous.cutoffs[i] + 1)
+    holds_at_every_time(sections, plan.cutoffs, goal.target, old_cost, i, cutoff + 1)
+    saving_grows_with_cost(sections[i + 1..], cutoff + 1, goal.target, cost, old_cost)
+  }
+
+  if plan.cutoffs == previous.cutoffs {
+    totals = strategies.totals(sections, :cutoffs(plan.cutoffs), goal.target)
+    spent = totals.spent(goal.restart_delay)
+    exact.compared(
+      plan.expected_frames, spent, totals.wins, previous.expected_frames, spent, totals.wins,
+    )
+  }
+
+  if is_settled {
+    same_cost_same_cutoffs(sections, plan.cutoffs, goal.target, old_cost, cost)
+    advice_is_right(sections, goal, plan)
+    nothing_is_quicker(sections, goal, plan)
+  }
+}
+
+// A round never makes a reset costlier.
+proof fn nothing_is_lost(sections: [Section], goal: Goal, previous: Plan, plan: Plan) {
+  spec old_cost = cost_of_reset(previous.expected_frames, goal)
+  spec cost = cost_of_reset(plan.expected_frames, goal)
+
+  require has_true_figures(previous, sections, goal), has_true_figures(plan, sections, goal)
+  require follows_savings(sections, plan.cutoffs, goal.target, old_cost)
+
+  claim cost.frames * old_cost.per <= old_cost.frames * cost.per
+
+  own_cost(sections, goal, previous)
+  own_cost(sections, goal, plan)
+  saving_is_the_most(sections, :cutoffs(previous.cutoffs), 0, goal.target, old_cost)
+  saving_is_reached(sections, plan.cutoffs, 0, goal.target, old_cost)
+  totals = strategies.totals(sections, :cutoffs(plan.cutoffs), goal.target)
+  all_frames = totals.played + goal.restart_delay * totals.runs
+  mul_monotonic(all_frames * old_cost.per, old_cost.frames * totals.wins, cost.per)
+  multiply_both_sides(all_frames * cost.per, cost.frames * totals.wins, old_cost.per)
+  exact.cancel(old_cost.frames * cost.per, cost.frames * old_cost.per, totals.wins)
+}
+
+proof fn same_cost_same_cutoffs(
+  remaining: [Section],
+  cutoffs: [Int],
+  target: Int,
+  a: ResetCost,
+  b: ResetCost,
+) {
+  require a.per > 0, b.per > 0, a.frames * b.per == b.frames * a.per
+  require follows_savings(remaining, cutoffs, target, a)
+  claim follows_savings(remaining, cutoffs, target, b)
+
+  if remaining.size > 0 {
+    saving_grows_with_cost(remaining[1..], cutoffs[0], target, a, b)
+    saving_grows_with_cost(remaining[1..], cutoffs[0] + 1, target, b, a)
+    same_cost_same_cutoffs(remaining[1..], cutoffs[1..], target, a, b)
+  }
+}
+
 proof fn advice_is_right(sections: [Section], goal: Goal, plan: Plan) {
   spec cost = cost_of_reset(plan.expected_frames, goal)
 
