@@ -36,23 +36,74 @@ fn evaluate(start: Whole, changes: [Change], time: Int) -> (Nat, Nat) {
   }
 }
 
-// If Go and the formulas disagreed, `are_right` would be false, and claims under it would be empty.
-test "Go gives the values that the proofs assume" (start: Whole, changes: Changes, time: Time) {
-  var curve = Curve.constant(start), times: List<Int> = [0, time]
+fn curve_after(start: Whole, changes: [Change]) -> Curve {
+  var curve = Curve.constant(start)
   for change in changes {
     match change {
-      :zero_after(last) => {
-        curve.zero_after(last)
-        times.extend([last, last + 1])
-      }
+      :zero_after(last) => curve.zero_after(last)
       :average_ahead(offsets, extra, divisor) =>
         curve.average_ahead(offsets.map(offset => Whole(offset)), extra, divisor)
     }
   }
 
+  curve
+}
+
+fn Fraction.is_over(self, top: Nat, bottom: Nat) -> Bool {
+  @numerator.mul(bottom) == top.mul(@denominator)
+}
+
+// If Go and the formulas disagreed, `are_right` would be false, and claims under it would be empty.
+test "Go gives the values that the proofs assume" (start: Whole, changes: Changes, time: Time) {
+  var times: List<Int> = [0, time]
+  for change in changes {
+    if change is :zero_after(last) { times.extend([last, last + 1]) }
+  }
+
+  curve = curve_after(start, changes).duplicate()
   for at in times {
     (top, bottom) = plain_value(start, changes, u32(at))
-    value = curve.duplicate().at(Whole(at))
-    expect value.numerator.mul(bottom) == top.mul(value.denominator)
+    expect curve.at(Whole(at)).is_over(top, bottom)
   }
+}
+
+data Delay { offsets: Offsets, divisor: Positive, last: Time }
+type Delays = List<Delay> where it.size <= 4
+
+spec fn outcomes_after(delays: [Delay]) -> Outcomes {
+  latest = delays.last() else return Outcomes { times: [0], out_of: 1 }
+  outcomes_after(delays[..delays.size - 1]).delayed(latest.offsets, latest.divisor, latest.last)
+}
+
+fn plain_outcomes(delays: Delays) -> (List<Int>, Nat) {
+  spec outcomes = outcomes_after(delays)
+  tested claim result.0 == outcomes.times and result.1.value() == outcomes.out_of
+
+  var times: List<Int> = [0], out_of = Nat.from_u64(1)
+  for delay in delays {
+    times = times.flat_map(time => delay.offsets.map(offset => time + offset))
+    times.retain(time => time <= delay.last)
+    out_of = out_of.mul(Nat.from_u64(u64(delay.divisor)))
+  }
+
+  (times, out_of)
+}
+
+test "Go gives the weights that the proofs assume" (
+  delays: Delays,
+  start: Whole,
+  changes: Changes,
+) {
+  var chances = Distribution.always_zero()
+  for delay in delays {
+    chances.delay(delay.offsets.map(offset => Whole(offset)), delay.divisor, delay.last)
+  }
+
+  (times, out_of) = plain_outcomes(delays)
+  expect chances.total().is_over(Nat.from_u64(u64(times.size)), out_of)
+
+  var sum = Nat.zero()
+  for time in times { sum = sum.add(evaluate(start, changes, time).0) }
+  bottom = out_of.mul(evaluate(start, changes, 0).1)
+  expect chances.weigh(curve_after(start, changes)).is_over(sum, bottom)
 }

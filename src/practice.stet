@@ -2,7 +2,8 @@
 //
 // Practice changes neither how runs arrive at a section, nor the outlook from its end. So one pass
 // in each direction serves every section, where planning afresh would take a pass for each.
-import ./exact { Distribution, Exact, Fraction }
+import ./curves { Distribution }
+import ./exact { Exact, Fraction }
 import ./outlooks { Outlook }
 import ./planner { Attempt, Goal, Plan }
 import ./route { Section }
@@ -49,8 +50,8 @@ fn flawless_attempts(sections: [Section], plan: Plan) -> List<Attempt> {
     best = Exact.ratio(plan.bests[i], 1)
     through_section = Exact.add(played, Exact.multiply(reached, best))
     attempts.push(Attempt {
-      chance: ends[i].chance.weighed_by(arrivals),
-      frames: Exact.add(through_section, ends[i].play.weighed_by(arrivals)),
+      chance: arrivals.weigh(ends[i].chance),
+      frames: Exact.add(through_section, arrivals.weigh(ends[i].play)),
     })
 
     mean = Exact.ratio(section.total_frames(), section.tries())
