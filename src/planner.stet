@@ -22,12 +22,12 @@ pub data Attempt {
   frames: Fraction,  // its expected length, however it ends
 }
 
-// Whether these are the attempt's totals, and it can win.
-pub spec fn Attempt.has(self, totals: Totals) -> Bool {
-  totals.wins > 0
-    and @chance.equals(totals.wins, totals.runs)
-    and @frames.equals(totals.played, totals.runs)
+pub spec fn Attempt.is_mean_of(self, totals: Totals) -> Bool {
+  @chance.equals(totals.wins, totals.runs) and @frames.equals(totals.played, totals.runs)
 }
+
+// Whether these are the attempt's totals, and it can win.
+pub spec fn Attempt.has(self, totals: Totals) -> Bool { totals.wins > 0 and @is_mean_of(totals) }
 
 // The expected frames until an attempt wins. Every attempt but the first follows a restart.
 pub fn Attempt.frames_to_win(self, restart_delay: Frames) -> Fraction {

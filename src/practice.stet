@@ -2,21 +2,45 @@
 //
 // Practice changes neither how runs arrive at a section, nor the outlook from its end. So one pass
 // in each direction serves every section, where planning afresh would take a pass for each.
-import ./curves { Distribution }
-import ./exact { Exact, Fraction }
+part proofs/practice
+
+import ./curves { Distribution, Formula, Outcomes }
+import ./exact { Exact, Fraction, Positive, Whole }
 import ./outlooks { Outlook }
 import ./planner { Attempt, Goal, Plan }
-import ./route { Section }
+import ./route { FinishTime, Frames, Section }
+import ./strategies { Strategy, Totals, played, run_count, wins }
 
 // After practice, one try in this many is replaced by the section's best time.
 pub const one_in = 10
 
 pub data Suggestion { section: Text, expected_frames: Fraction }
 
+pub spec fn is_for(plan: Plan, sections: [Section], target: Int) -> Bool {
+  route.is_best_run(sections, plan.bests)
+    and plan.bests.sum() < target
+    and planner.has_sensible_cutoffs(plan, target)
+}
+
+// The route on which section i always takes its best time.
+spec fn with_flawless(sections: [Section], plan: Plan, i: Int) -> [Section] {
+  require 0 <= i < sections.size, i < plan.bests.size
+
+  sections.with_item_at(i, Section { name: sections[i].name, finishes: [plan.bests[i]] })
+}
+
+spec fn flawless_totals(sections: [Section], plan: Plan, target: Int, i: Int) -> Totals {
+  require 0 <= i < sections.size, i < plan.bests.size
+
+  strategies.totals(with_flawless(sections, plan, i), :cutoffs(plan.cutoffs), target)
+}
+
 // Returns none if practice would save nothing anywhere. Of equal sections, it takes the earliest.
 pub fn most_helpful(sections: [Section], goal: Goal, plan: Plan) -> Suggestion? {
+  proved require is_for(plan, sections, goal.target)
+
   var leader: Text? = none, least = plan.expected_frames
-  for i, flawless in flawless_attempts(sections, plan) {
+  for i, flawless in flawless_attempts(sections, plan, proof_only(goal.target)) {
     practiced = Attempt {
       chance: blend(plan.attempt.chance, flawless.chance),
       frames: blend(plan.attempt.frames, flawless.frames),
@@ -40,31 +64,87 @@ fn blend(usual: Fraction, flawless: Fraction) -> Fraction {
 }
 
 // Returns, for each section, how attempts would go if it always took its best time.
-fn flawless_attempts(sections: [Section], plan: Plan) -> List<Attempt> {
-  ends = outlooks_at_ends(sections, plan)
+fn flawless_attempts(sections: [Section], plan: Plan, target: ProofOnly<Frames>) -> List<Attempt> {
+  proved require is_for(plan, sections, target)
+  claim result.size == sections.size
+  claim if curves.are_right() {
+    every i, attempt in result {
+      attempt.is_mean_of(flawless_totals(sections, plan, target, i))
+    }
+  }
+
+  ends = outlooks_at_ends(sections, plan, target)
   var attempts = List<Attempt>()
   var arrivals = Distribution.always_zero()  // by frames behind best pace
-  var played = Exact.ratio(0, 1)             // the expected frames in earlier sections
+  var earlier = Exact.ratio(0, 1)            // the expected frames in earlier sections
   for i, section in sections {
-    reached = arrivals.total()
-    best = Exact.ratio(plan.bests[i], 1)
-    through_section = Exact.add(played, Exact.multiply(reached, best))
-    attempts.push(Attempt {
-      chance: arrivals.weigh(ends[i].chance),
-      frames: Exact.add(through_section, arrivals.weigh(ends[i].play)),
-    })
+    spec so_far = progress(sections, plan, i)
 
-    mean = Exact.ratio(section.total_frames(), section.tries())
-    played = Exact.add(played, Exact.multiply(reached, mean))
+    invariant attempts.size == i and arrivals.outcomes == so_far.behind
+    invariant if curves.are_right() { earlier.equals(so_far.played, so_far.behind.out_of) }
+    invariant if curves.are_right() {
+      every j, attempt in attempts {
+        attempt.is_mean_of(flawless_totals(sections, plan, target, j))
+      }
+    }
+
+    reached = arrivals.total()
+    through_section = add_share(earlier, reached, plan.bests[i], 1)
+    next = add_share(earlier, reached, section.total_frames(), section.tries())
+    later = arrivals.weigh(ends[i].play)
+    attempt = Attempt {
+      chance: arrivals.weigh(ends[i].chance),
+      frames: Exact.add(through_section, later),
+    }
+
+    proof if curves.are_right() {
+      (chance, play) = (ends[i].chance.formula, ends[i].play.formula)
+      share_added(through_section, earlier, reached, plan.bests[i], 1, so_far)
+      share_added(next, earlier, reached, section.total_frames(), section.tries(), so_far)
+      parts_add_up(attempt, through_section, later, chance, play, sections, plan, target, i)
+    }
+
+    attempts.push(attempt)
+    earlier = next
     arrivals.delay(section.losses(plan.bests[i]), section.tries(), plan.allowance(i))
   }
 
   attempts
 }
 
-fn outlooks_at_ends(sections: [Section], plan: Plan) -> List<Outlook> {
+fn add_share(total: Fraction, share: Fraction, top: Whole, bottom: Positive) -> Fraction {
+  claim is_share_added(result, total, share, top, bottom)
+
+  factor = Exact.ratio(top, bottom)
+  added = Exact.multiply(share, factor)
+  proof exact.multiplied(added, share, share.top(), share.bottom(), factor, top, bottom)
+  Exact.add(total, added)
+}
+
+fn outlooks_at_ends(sections: [Section], plan: Plan, target: ProofOnly<Frames>) -> List<Outlook> {
+  proved require is_for(plan, sections, target)
+  claim result.size == sections.size
+  claim every i, end in result {
+    is_end_of(end.chance.formula, end.play.formula, sections, plan, target, i)
+  }
+
   var ends = List<Outlook>(), outlook = Outlook.at_finish()
   for i, section in reverse sections {
+    invariant is_outlook_after(
+      outlook.chance.formula, outlook.play.formula, sections, plan, target, i,
+    )
+    invariant ends.size == sections.size - i and every back, end in ends {
+      is_end_of(
+        end.chance.formula,
+        end.play.formula,
+        sections,
+        plan,
+        target,
+        sections.size - 1 - back,
+      )
+    }
+
+    proof steps_back(outlook.chance.formula, outlook.play.formula, sections, plan, target, i)
     outlook.reset_after(plan.allowance(i))
     ends.push(outlook.duplicate())
     outlook.step_back(section, plan.bests[i])

@@ -35,6 +35,14 @@ pub proof fn added(sum: Fraction, a: Fraction, p: Int, q: Int, b: Fraction, r: I
   )
 }
 
+pub proof fn added_alike(sum: Fraction, a: Fraction, p: Int, b: Fraction, r: Int, bottom: Int) {
+  require sum.is_sum_of(a, b), a.equals(p, bottom), b.equals(r, bottom)
+  claim sum.equals(p + r, bottom)
+
+  added(sum, a, p, bottom, b, r, bottom)
+  sum.rescaled(p * bottom + r * bottom, bottom * bottom, p + r, bottom)
+}
+
 pub proof fn subtracted(rest: Fraction, a: Fraction, p: Int, q: Int, b: Fraction, r: Int, s: Int) {
   require a.is_sum_of(rest, b), a.equals(p, q), b.equals(r, s)
   claim rest.equals(p * s - r * q, q * s)
