@@ -32,7 +32,7 @@ pub spec fn Attempt.has(self, totals: Totals) -> Bool { totals.wins > 0 and @is_
 // The expected frames until an attempt wins. Every attempt but the first follows a restart.
 pub fn Attempt.frames_to_win(self, restart_delay: Frames) -> Fraction {
   claim every totals: Totals {
-    if @has(totals) { result.equals(totals.spent(restart_delay), totals.wins) }
+    if @has(totals) { totals.takes(result, restart_delay) }
   }
 
   delay = Exact.ratio(restart_delay, 1)
@@ -40,7 +40,7 @@ pub fn Attempt.frames_to_win(self, restart_delay: Frames) -> Fraction {
   reset_cost = Exact.divide(length, @chance)
   expected = Exact.subtract(reset_cost, delay)
   prove every totals: Totals {
-    if @has(totals) { expected.equals(totals.spent(restart_delay), totals.wins) }
+    if @has(totals) { totals.takes(expected, restart_delay) }
   } by {
     Totals { runs, wins, played } = totals
     all_frames = restart_delay * runs + played
@@ -76,8 +76,7 @@ pub spec fn has_sensible_cutoffs(plan: Plan, target: Int) -> Bool {
 // win.
 pub spec fn has_true_figures(plan: Plan, sections: [Section], goal: Goal) -> Bool {
   totals = strategies.totals(sections, :cutoffs(plan.cutoffs), goal.target)
-  plan.attempt.has(totals)
-    and plan.expected_frames.equals(totals.spent(goal.restart_delay), totals.wins)
+  plan.attempt.has(totals) and totals.takes(plan.expected_frames, goal.restart_delay)
 }
 
 // Starting over costs the restart delay, and then the expected frames until a win.
@@ -100,8 +99,7 @@ pub spec fn has_right_advice(plan: Plan, sections: [Section], goal: Goal) -> Boo
 pub spec fn is_quickest(plan: Plan, sections: [Section], goal: Goal) -> Bool {
   every strategy: Strategy {
     other = strategies.totals(sections, strategy, goal.target)
-    plan.expected_frames.top() * other.wins
-      <= other.spent(goal.restart_delay) * plan.expected_frames.bottom()
+    other.takes_at_least(plan.expected_frames, goal.restart_delay)
   }
 }
 

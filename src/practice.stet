@@ -35,32 +35,101 @@ spec fn flawless_totals(sections: [Section], plan: Plan, target: Int, i: Int) ->
   strategies.totals(with_flawless(sections, plan, i), :cutoffs(plan.cutoffs), target)
 }
 
+// Under the plan's cutoffs, nine attempts in ten go as usual, and one has a flawless section i.
+spec fn practiced_totals(sections: [Section], plan: Plan, target: Int, i: Int) -> Totals {
+  require 0 <= i < sections.size, i < plan.bests.size
+
+  usual = strategies.totals(sections, :cutoffs(plan.cutoffs), target)
+  flawless = flawless_totals(sections, plan, target, i)
+  Totals {
+    runs: 10 * usual.runs * flawless.runs,
+    wins: 9 * usual.wins * flawless.runs + flawless.wins * usual.runs,
+    played: 9 * usual.played * flawless.runs + flawless.played * usual.runs,
+  }
+}
+
+// No section's practice would leave less expected play than the suggestion's, or with none, than
+// the plan's. A suggestion saves some time, and its figure is right for the section that it names.
+pub spec fn is_most_helpful(
+  suggestion: Suggestion?,
+  sections: [Section],
+  goal: Goal,
+  plan: Plan,
+) -> Bool {
+  least = if suggestion is some(best) { best.expected_frames } else { plan.expected_frames }
+  plan.bests.size == sections.size
+    and every i in 0..sections.size {
+      practiced_totals(sections, plan, goal.target, i).takes_at_least(least, goal.restart_delay)
+    }
+    and if suggestion is some(best) {
+      least.is_less_than(plan.expected_frames) and any i in 0..sections.size {
+        sections[i].name == best.section
+          and practiced_totals(sections, plan, goal.target, i).takes(least, goal.restart_delay)
+      }
+    }
+}
+
 // Returns none if practice would save nothing anywhere. Of equal sections, it takes the earliest.
 pub fn most_helpful(sections: [Section], goal: Goal, plan: Plan) -> Suggestion? {
   proved require is_for(plan, sections, goal.target)
+  spec is_sound = planner.has_true_figures(plan, sections, goal)
+  claim if is_sound and curves.are_right() { is_most_helpful(result, sections, goal, plan) }
+  claim before Attempt.frames_to_win(attempt, _) {
+    if is_sound and curves.are_right() { attempt.chance.top() > 0 }
+  }
 
-  var leader: Text? = none, least = plan.expected_frames
+  var leader: Int? = none, least = plan.expected_frames
   for i, flawless in flawless_attempts(sections, plan, proof_only(goal.target)) {
+    invariant if leader is some(j) {
+      0 <= j < i and least.is_less_than(plan.expected_frames)
+    } else {
+      least == plan.expected_frames
+    }
+
+    invariant if is_sound and curves.are_right() {
+      every j in 0..i {
+        practiced_totals(sections, plan, goal.target, j).takes_at_least(least, goal.restart_delay)
+      }
+    }
+
+    invariant if is_sound and curves.are_right() and leader is some(j) {
+      practiced_totals(sections, plan, goal.target, j).takes(least, goal.restart_delay)
+    }
+
     practiced = Attempt {
       chance: blend(plan.attempt.chance, flawless.chance),
       frames: blend(plan.attempt.frames, flawless.frames),
     }
 
+    proof if is_sound and curves.are_right() {
+      blends_to_practiced(practiced, flawless, sections, goal, plan, i)
+    }
+
     expected_frames = practiced.frames_to_win(goal.restart_delay)
+    proof if is_sound and curves.are_right() {
+      lesser_is_least(expected_frames, least, sections, goal, plan, i)
+    }
+
     if Exact.is_less(expected_frames, least) {
-      leader = sections[i].name
+      proof if leader is not none {
+        exact.still_less(expected_frames, least, plan.expected_frames)
+      }
+
+      leader = i
       least = expected_frames
     }
   }
 
-  Suggestion { section: try leader, expected_frames: least }
+  Suggestion { section: sections[try leader].name, expected_frames: least }
 }
 
 fn blend(usual: Fraction, flawless: Fraction) -> Fraction {
-  Exact.add(
-    Exact.multiply(usual, Exact.ratio(one_in - 1, one_in)),
-    Exact.multiply(flawless, Exact.ratio(1, one_in)),
-  )
+  claim is_blend(result, usual, flawless)
+
+  share = Exact.ratio(one_in - 1, one_in)
+  kept = Exact.multiply(usual, share)
+  proof exact.multiplied(kept, usual, usual.top(), usual.bottom(), share, 9, 10)
+  add_share(kept, flawless, 1, one_in)
 }
 
 // Returns, for each section, how attempts would go if it always took its best time.
@@ -98,9 +167,28 @@ fn flawless_attempts(sections: [Section], plan: Plan, target: ProofOnly<Frames>)
     }
 
     proof if curves.are_right() {
+      Outcomes { times, out_of } = so_far.behind
       (chance, play) = (ends[i].chance.formula, ends[i].play.formula)
-      share_added(through_section, earlier, reached, plan.bests[i], 1, so_far)
-      share_added(next, earlier, reached, section.total_frames(), section.tries(), so_far)
+      share_added(
+        through_section,
+        earlier,
+        reached,
+        plan.bests[i],
+        1,
+        so_far.played,
+        times.size,
+        out_of,
+      )
+      share_added(
+        next,
+        earlier,
+        reached,
+        section.total_frames(),
+        section.tries(),
+        so_far.played,
+        times.size,
+        out_of,
+      )
       parts_add_up(attempt, through_section, later, chance, play, sections, plan, target, i)
     }
 

@@ -2,6 +2,7 @@
 //
 // A *run* is one recorded try from each section, so all runs are equally likely. Everything here is
 // a total over all of them, which keeps it whole.
+import ./exact { Fraction }
 import ./route { FinishTime, Section }
 
 pub spec type Strategy =
@@ -76,6 +77,15 @@ pub spec fn totals(sections: [Section], strategy: Strategy, target: Int) -> Tota
 // this by its wins gives the expected frames until a win.
 pub spec fn Totals.spent(self, restart_delay: Int) -> Int {
   @played + (@runs - @wins) * restart_delay
+}
+
+// Whether `frames` is the expected time until a win.
+pub spec fn Totals.takes(self, frames: Fraction, restart_delay: Int) -> Bool {
+  frames.equals(@spent(restart_delay), @wins)
+}
+
+pub spec fn Totals.takes_at_least(self, frames: Fraction, restart_delay: Int) -> Bool {
+  frames.top() * @wins <= @spent(restart_delay) * frames.bottom()
 }
 
 // Cutoffs that never reset a winning run leave a chance to win.

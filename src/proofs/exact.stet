@@ -86,3 +86,21 @@ pub proof fn compared(a: Fraction, p: Int, q: Int, b: Fraction, r: Int, s: Int) 
   cancel(a.top() * b.bottom(), b.top() * a.bottom(), q * s)
   cancel(p * s, r * q, a.bottom() * b.bottom())
 }
+
+pub proof fn still_at_most(a: Fraction, b: Fraction, top: Int, bottom: Int) {
+  require a.is_less_than(b), bottom >= 0, b.top() * bottom <= top * b.bottom()
+  claim a.top() * bottom <= top * a.bottom()
+
+  mul_monotonic(a.top() * b.bottom(), b.top() * a.bottom(), bottom)
+  mul_monotonic(b.top() * bottom, top * b.bottom(), a.bottom())
+  cancel(top * a.bottom(), a.top() * bottom, b.bottom())
+}
+
+pub proof fn still_less(a: Fraction, b: Fraction, c: Fraction) {
+  require a.is_less_than(b), b.is_less_than(c)
+  claim a.is_less_than(c)
+
+  cancel(a.top() * b.bottom(), b.top() * a.bottom(), c.bottom())
+  cancel(b.top() * c.bottom(), c.top() * b.bottom(), a.bottom())
+  cancel(a.top() * c.bottom(), c.top() * a.bottom(), b.bottom())
+}

@@ -338,25 +338,24 @@ proof fn share_added(
   share: Fraction,
   top: Int,
   bottom: Int,
-  so_far: Progress,
+  start: Int,
+  count: Int,
+  out_of: Int,
 ) {
-  spec out_of = so_far.behind.out_of
-  spec count = so_far.behind.times.size
-
   require is_share_added(sum, total, share, top, bottom), bottom > 0
-  require total.equals(so_far.played, out_of), share.equals(count, out_of)
+  require total.equals(start, out_of), share.equals(count, out_of)
 
-  claim sum.equals(so_far.played * bottom + count * top, out_of * bottom)
+  claim sum.equals(start * bottom + count * top, out_of * bottom)
 
   prove every part: Fraction {
     if part.equals(share.top() * top, share.bottom() * bottom) and sum.is_sum_of(total, part) {
-      sum.equals(so_far.played * bottom + count * top, out_of * bottom)
+      sum.equals(start * bottom + count * top, out_of * bottom)
     }
   } by {
     multiply_both_sides(share.top() * out_of, count * share.bottom(), top * bottom)
     part.rescaled(share.top() * top, share.bottom() * bottom, count * top, out_of * bottom)
-    total.rescaled(so_far.played, out_of, so_far.played * bottom, out_of * bottom)
-    exact.added_alike(sum, total, so_far.played * bottom, part, count * top, out_of * bottom)
+    total.rescaled(start, out_of, start * bottom, out_of * bottom)
+    exact.added_alike(sum, total, start * bottom, part, count * top, out_of * bottom)
   }
 }
 
@@ -397,4 +396,104 @@ proof fn parts_add_up(
     times.sum(behind => play.top(behind)),
     out_of * play.bottom(),
   )
+}
+
+spec fn is_blend(blended: Fraction, usual: Fraction, flawless: Fraction) -> Bool {
+  any kept: Fraction {
+    kept.equals(usual.top() * 9, usual.bottom() * 10)
+      and is_share_added(blended, kept, flawless, 1, 10)
+  }
+}
+
+proof fn blends_to(
+  blended: Fraction,
+  usual: Fraction,
+  p: Int,
+  q: Int,
+  flawless: Fraction,
+  r: Int,
+  s: Int,
+) {
+  require is_blend(blended, usual, flawless), usual.equals(p, q), flawless.equals(r, s)
+  claim blended.equals(9 * p * s + r * q, 10 * q * s)
+
+  prove every kept: Fraction {
+    if kept.equals(usual.top() * 9, usual.bottom() * 10)
+        and is_share_added(blended, kept, flawless, 1, 10) {
+      blended.equals(9 * p * s + r * q, 10 * q * s)
+    }
+  } by {
+    kept.rescaled(usual.top() * 9, usual.bottom() * 10, 9 * p, 10 * q)
+    kept.rescaled(9 * p, 10 * q, 9 * p * s, 10 * q * s)
+    flawless.rescaled(r, s, 10 * r * q, 10 * q * s)
+    share_added(blended, kept, flawless, 1, 10, 9 * p * s, 10 * r * q, 10 * q * s)
+    blended.rescaled(9 * p * s * 10 + 10 * r * q, 10 * q * s * 10, 9 * p * s + r * q, 10 * q * s)
+  }
+}
+
+proof fn blends_to_practiced(
+  practiced: Attempt,
+  flawless: Attempt,
+  sections: [Section],
+  goal: Goal,
+  plan: Plan,
+  i: Int,
+) {
+  require 0 <= i < sections.size,
+    i < plan.bests.size,
+    planner.has_true_figures(plan, sections, goal)
+  require flawless.is_mean_of(flawless_totals(sections, plan, goal.target, i))
+  require is_blend(practiced.chance, plan.attempt.chance, flawless.chance)
+  require is_blend(practiced.frames, plan.attempt.frames, flawless.frames)
+  claim practiced.has(practiced_totals(sections, plan, goal.target, i))
+    and practiced.chance.top() > 0
+
+  usual = strategies.totals(sections, :cutoffs(plan.cutoffs), goal.target)
+  best = flawless_totals(sections, plan, goal.target, i)
+  blends_to(
+    practiced.chance, plan.attempt.chance, usual.wins, usual.runs, flawless.chance, best.wins,
+    best.runs,
+  )
+  blends_to(
+    practiced.frames, plan.attempt.frames, usual.played, usual.runs, flawless.frames, best.played,
+    best.runs,
+  )
+}
+
+proof fn lesser_is_least(
+  latest: Fraction,
+  least: Fraction,
+  sections: [Section],
+  goal: Goal,
+  plan: Plan,
+  i: Int,
+) {
+  require 0 <= i < sections.size, i < plan.bests.size
+  require practiced_totals(sections, plan, goal.target, i).takes(latest, goal.restart_delay)
+  require every j in 0..i {
+    practiced_totals(sections, plan, goal.target, j).takes_at_least(least, goal.restart_delay)
+  }
+
+  spec lesser = if latest.is_less_than(least) { latest } else { least }
+  claim every j in 0..=i {
+    practiced_totals(sections, plan, goal.target, j).takes_at_least(lesser, goal.restart_delay)
+  }
+
+  totals = practiced_totals(sections, plan, goal.target, i)
+  exact.compared(
+    latest,
+    totals.spent(goal.restart_delay),
+    totals.wins,
+    least,
+    least.top(),
+    least.bottom(),
+  )
+  if latest.is_less_than(least) {
+    prove every j in 0..i {
+      practiced_totals(sections, plan, goal.target, j).takes_at_least(latest, goal.restart_delay)
+    } by {
+      other = practiced_totals(sections, plan, goal.target, j)
+      exact.still_at_most(latest, least, other.spent(goal.restart_delay), other.wins)
+    }
+  }
 }
