@@ -1,5 +1,6 @@
 import cli
 import io
+import ./curves
 import ./planner { Goal }
 import ./practice
 import ./report { FrameRate }
@@ -29,6 +30,26 @@ fn read_sections(path: Path?) -> List<Section> {
 }
 
 fn advise(sections: [Section], goal: Goal, fps: FrameRate) -> (Text, u8) {
+  claim before report.unbeatable(_, target) {
+    target == goal.target and route.is_unbeatable(sections, target)
+  }
+
+  // The plan and the suggestion that are put into words are the proved ones, for this route.
+  claim before report.cutoffs(shown, plan, _) {
+    shown == sections
+      and practice.is_for(plan, sections, goal.target)
+      and if curves.are_right() {
+        planner.has_true_figures(plan, sections, goal)
+          and planner.has_right_advice(plan, sections, goal)
+          and planner.is_quickest(plan, sections, goal)
+      }
+  }
+
+  claim before report.where_to_practice(suggestion, _) {
+    last report.cutoffs(_, plan, _) returned _
+      and if curves.are_right() { practice.is_most_helpful(suggestion, sections, goal, plan) }
+  }
+
   plan = planner.best_plan(sections, goal) catch reason {
     return (report.unbeatable(reason, goal.target), exit_unbeatable)
   }

@@ -76,3 +76,25 @@ test "a bad option is refused by its name" with scenarios {
     expect result.exit_code == 2 and result.stdout == "" and result.stderr.lines()[0].contains(name)
   })
 }
+
+test "a name in the advice can't send escapes to the terminal" with scenarios {
+  with_tool(() => {
+    result = run_command("- --target 3 --restart 0", input: "A\u{1b}[2J: 1 2")
+    expect result.exit_code == 0 and not result.stdout.has(0x1b)
+    expect result.stdout.count("A\u{fffd}[2J") == 2  // in the table, and as the one to practice
+  })
+}
+
+test "times that fill an Int are planned for exactly" with scenarios {
+  with_tool(() => {
+    (most, third) = (Int.max_value(), Int.max_value() / 3)
+    input = "A: 1 {third} x{third}\nB: {third - 1} 1"
+    result = run_command("- --target {third + 1} --restart {most}", input)
+
+    // Two of the six runs start fast, and win. The two that start slowly can only tie, at best.
+    expect result.exit_code == 0 and result.stdout.contains(" {third - 1} ")
+    expect result.stdout.contains(
+      "({i128(most) * 2 + i128(third) * 5 / 2 + 1}.0 frames), over 3.0 attempts"
+    )
+  })
+}
