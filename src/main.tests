@@ -98,3 +98,17 @@ test "times that fill an Int are planned for exactly" with scenarios {
     )
   })
 }
+
+test "each kind of bad line is explained" with scenarios {
+  (input, message) = each(
+    ("Cave 10", "line 1: expected a name, a colon and a space, as in `Forest: 1200 x400`"),
+    ("Cave: 1\nCave: 2", "line 2: an earlier section has the same name"),
+    ("Cave:", "line 1: a section needs at least one time or failure"),
+    ("Cave: 0", "line 1: a section can't be finished in 0 frames"),
+    ("Cave: 1 {Int.max_value()}", "line 1: the times add up to more than {Int.max_value()} frames"),
+  )
+
+  with_tool(() => {
+    expect run_command("- --target 9 --restart 0", input) == refusal(message)
+  })
+}
