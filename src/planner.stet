@@ -46,7 +46,6 @@ pub fn Attempt.frames_to_win(self, restart_delay: Frames) -> Fraction {
     all_frames = restart_delay * runs + played
     exact.added(length, delay, restart_delay, 1, @frames, played, runs)
     exact.divided(reset_cost, length, all_frames, runs, @chance, wins, runs)
-    reset_cost.rescaled(all_frames * runs, runs * wins, all_frames, wins)
     exact.subtracted(expected, reset_cost, all_frames, wins, delay, restart_delay, 1)
   }
 
@@ -208,6 +207,7 @@ fn work_backward(sections: [Section], goal: Goal, expected_frames: read Fraction
     }
 
     allowance = if reset_cost is some(cost) { outlook.allowance(spare, cost) } else { spare }
+    spec later_cutoffs = cutoffs[i + 1..]
     cutoffs[i] = bests[..i + 1].sum() + allowance
     proof if curves.are_right()
         and expected_frames is some(frames)
@@ -227,7 +227,8 @@ fn work_backward(sections: [Section], goal: Goal, expected_frames: read Fraction
       )
     }
 
-    prove sections[i..][1..] == sections[i + 1..] and cutoffs[i..][1..] == cutoffs[i + 1..]
+    // These steps keep the proof quick.
+    prove sections[i..][1..] == sections[i + 1..] and cutoffs[i..][1..] == later_cutoffs
     prove bests[..i].sum() + bests[i] == bests[..i + 1].sum()
     proof outlooks.one_section_earlier(
       outlook.chance.formula,

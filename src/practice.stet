@@ -111,10 +111,6 @@ pub fn most_helpful(sections: [Section], goal: Goal, plan: Plan) -> Suggestion? 
     }
 
     if Exact.is_less(expected_frames, least) {
-      proof if leader is not none {
-        exact.still_less(expected_frames, least, plan.expected_frames)
-      }
-
       leader = i
       least = expected_frames
     }

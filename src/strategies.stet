@@ -102,13 +102,6 @@ pub proof fn can_win(
   claim wins(remaining, :cutoffs(cutoffs), elapsed, target) > 0
 
   if remaining.size > 0 {
-    prove every i in 0..times.size - 1 {
-      elapsed + times[0] + times[1..][..i + 1].sum() <= cutoffs[1..][i]
-    } by {
-      prove times[..i + 2].sum() == times[0] + times[1..][..i + 1].sum()
-    }
-
     can_win(remaining[1..], cutoffs[1..], times[1..], elapsed + times[0], target)
-    prove times[..1].sum() == times[0]
   }
 }

@@ -28,35 +28,12 @@ pub proof fn one_section_earlier(
 
   next = remaining[0]
   kept_chance = Formula.zero_after(chance, allowance)
-  kept_play = Formula.zero_after(play, allowance)
   strategy = strategies.Strategy.cutoffs(cutoffs)
   prove every behind in 0..=spare {
     earlier_chance(kept_chance, next, best).top(behind)
       == wins(remaining, strategy, pace + behind, target)
   } by {
     averaged(kept_chance, next, best, 0, behind)
-    prove every time in next.finishes {
-      kept_chance.top(behind + time - best)
-        == if strategy.continues(pace + behind, time) {
-          wins(remaining[1..], strategy.onward(time), pace + behind + time, target)
-        } else {
-          0
-        }
-    }
-  }
-
-  prove every behind in 0..=spare {
-    earlier_play(kept_play, next, best).top(behind) == played(remaining, strategy, pace + behind)
-  } by {
-    averaged(kept_play, next, best, next.finishes.sum() + next.failures.sum(), behind)
-    prove every time in next.finishes {
-      kept_play.top(behind + time - best)
-        == if strategy.continues(pace + behind, time) {
-          played(remaining[1..], strategy.onward(time), pace + behind + time)
-        } else {
-          0
-        }
-    }
   }
 }
 
@@ -80,7 +57,6 @@ proof fn compares_as_pays(
   claim saved.is_less_than(play) == not pays(chances, plays, behind, reset_cost)
 
   (top, bottom) = (reset_cost.top(), reset_cost.bottom())
-  exact.multiplied(saved, chance, chances.top(behind), chances.bottom(), reset_cost, top, bottom)
   exact.compared(
     saved,
     chances.top(behind) * top,
@@ -102,10 +78,4 @@ pub proof fn pays_at_cost(
   require reset_cost.equals(frames, per), chance.bottom() == play.bottom(), play.bottom() > 0
   claim pays(chance, play, behind, reset_cost)
     == (per * play.top(behind) <= frames * chance.top(behind))
-
-  (won, length) = (chance.top(behind), play.top(behind))
-  exact.cancel(won * reset_cost.top(), length * reset_cost.bottom(), play.bottom())
-  exact.cancel(won * reset_cost.top(), length * reset_cost.bottom(), per)
-  multiply_both_sides(reset_cost.top() * per, frames * reset_cost.bottom(), won)
-  exact.cancel(frames * won, per * length, reset_cost.bottom())
 }

@@ -172,7 +172,6 @@ proof fn hopeless_is_reset(
     }
 
     prove next.finishes.sum() + next.failures.sum() > 0
-    prove (next.finishes.sum() + next.failures.sum()) * cost.per * run_count(remaining[1..]) > 0
   }
 }
 
@@ -201,11 +200,9 @@ proof fn best_pace_is_continued(
       hopeless_is_reset(remaining[1..], bests[1..], target, target, cost)
       prove next.finishes.sum() + next.failures.sum() > 0
       prove (next.finishes.sum() + next.failures.sum()) * cost.per * run_count(remaining[1..]) > 0
-      prove false
     }
 
     best_pace_is_continued(remaining[1..], bests[1..], elapsed + bests[0], target, cost, done - 1)
-    prove bests[..done].sum() == bests[0] + bests[1..][..done - 1].sum()
   }
 }
 
@@ -246,8 +243,6 @@ proof fn bisection_finds_the_cutoff(
   claim follows_savings(sections[i..], cutoffs[i..], target, cost)
 
   later = sections[i + 1..]
-  prove route.is_best_run(later, bests[i + 1..])
-  prove bests.sum() == pace + bests[i + 1..].sum()
   hopeless_is_reset(later, bests[i + 1..], pace + spare + 1, target, cost)
   best_pace_is_continued(sections, bests, 0, target, cost, i + 1)
   prove every behind in 0..=spare {
@@ -257,9 +252,6 @@ proof fn bisection_finds_the_cutoff(
     saving_is_reached(later, cutoffs[i + 1..], pace + behind, target, cost)
     outlooks.pays_at_cost(chance, play, behind, reset_cost, cost.frames, cost.per)
   }
-
-  prove is_worth_continuing(later, pace + allowance, target, cost)
-  prove not is_worth_continuing(later, pace + allowance + 1, target, cost)
 }
 
 // At the reset cost of a plan's own cutoffs, an attempt saves the restart delay.
@@ -298,15 +290,6 @@ proof fn saving_grows_with_cost(
       saving_grows_with_cost(later, elapsed + time, target, cheap, dear)
     }
 
-    sum_of_difference(
-      next.finishes,
-      cheap.per,
-      time => max(saving(later, elapsed + time, target, dear), 0),
-      dear.per,
-      time => max(saving(later, elapsed + time, target, cheap), 0),
-      time => cheap.per * max(saving(later, elapsed + time, target, dear), 0)
-        - dear.per * max(saving(later, elapsed + time, target, cheap), 0),
-    )
     prove next.finishes.sum(
       time => cheap.per * max(saving(later, elapsed + time, target, dear), 0)
         - dear.per * max(saving(later, elapsed + time, target, cheap), 0)
@@ -396,7 +379,6 @@ proof fn nothing_is_lost(sections: [Section], goal: Goal, previous: Plan, plan: 
   all_frames = totals.played + goal.restart_delay * totals.runs
   mul_monotonic(all_frames * old_cost.per, old_cost.frames * totals.wins, cost.per)
   multiply_both_sides(all_frames * cost.per, cost.frames * totals.wins, old_cost.per)
-  exact.cancel(old_cost.frames * cost.per, cost.frames * old_cost.per, totals.wins)
 }
 
 proof fn same_cost_same_cutoffs(

@@ -12,8 +12,6 @@ spec fn spare_frames(plan: Plan, target: Int) -> Int { target - 1 - plan.bests.s
 proof fn allowed_is_spare(sections: [Section], plan: Plan, target: Int, i: Int) {
   require is_for(plan, sections, target), 0 <= i < sections.size
   claim 0 <= allowed(plan, i) <= spare_frames(plan, target)
-
-  prove plan.bests.sum() == plan.bests[..i + 1].sum() + plan.bests[i + 1..].sum()
 }
 
 // Whether it's the outlook from the end of section i, before the player decides there.
@@ -76,9 +74,6 @@ proof fn steps_back(
     i,
   )
 
-  allowed_is_spare(sections, plan, target, i)
-  prove sections[i..][1..] == sections[i + 1..] and plan.cutoffs[i..][1..] == plan.cutoffs[i + 1..]
-  prove plan.bests[..i].sum() + plan.bests[i] == plan.bests[..i + 1].sum()
   outlooks.one_section_earlier(
     chance,
     play,
@@ -137,16 +132,6 @@ proof fn sum_of_delayed(
 
   if times.last() is some(behind) {
     sum_of_delayed(times[..times.size - 1], finishes, best, last, f)
-    prove finishes
-        .map(time => time - best)
-        .map(offset => behind + offset)
-        .filter(sum => sum <= last)
-        .sum(f)
-      == finishes.sum(time => if behind + time - best <= last {
-        f(behind + time - best)
-      } else {
-        0
-      })
   }
 }
 
@@ -352,9 +337,6 @@ proof fn share_added(
       sum.equals(start * bottom + count * top, out_of * bottom)
     }
   } by {
-    multiply_both_sides(share.top() * out_of, count * share.bottom(), top * bottom)
-    part.rescaled(share.top() * top, share.bottom() * bottom, count * top, out_of * bottom)
-    total.rescaled(start, out_of, start * bottom, out_of * bottom)
     exact.added_alike(sum, total, start * bottom, part, count * top, out_of * bottom)
   }
 }
@@ -387,7 +369,6 @@ proof fn parts_add_up(
   claim attempt.is_mean_of(flawless_totals(sections, plan, target, i))
 
   passes_meet(chance, play, sections, plan, target, i)
-  through_section.rescaled(head, out_of, head * play.bottom(), out_of * play.bottom())
   exact.added_alike(
     attempt.frames,
     through_section,
@@ -423,11 +404,7 @@ proof fn blends_to(
       blended.equals(9 * p * s + r * q, 10 * q * s)
     }
   } by {
-    kept.rescaled(usual.top() * 9, usual.bottom() * 10, 9 * p, 10 * q)
-    kept.rescaled(9 * p, 10 * q, 9 * p * s, 10 * q * s)
-    flawless.rescaled(r, s, 10 * r * q, 10 * q * s)
     share_added(blended, kept, flawless, 1, 10, 9 * p * s, 10 * r * q, 10 * q * s)
-    blended.rescaled(9 * p * s * 10 + 10 * r * q, 10 * q * s * 10, 9 * p * s + r * q, 10 * q * s)
   }
 }
 
@@ -477,23 +454,5 @@ proof fn lesser_is_least(
   spec lesser = if latest.is_less_than(least) { latest } else { least }
   claim every j in 0..=i {
     practiced_totals(sections, plan, goal.target, j).takes_at_least(lesser, goal.restart_delay)
-  }
-
-  totals = practiced_totals(sections, plan, goal.target, i)
-  exact.compared(
-    latest,
-    totals.spent(goal.restart_delay),
-    totals.wins,
-    least,
-    least.top(),
-    least.bottom(),
-  )
-  if latest.is_less_than(least) {
-    prove every j in 0..i {
-      practiced_totals(sections, plan, goal.target, j).takes_at_least(latest, goal.restart_delay)
-    } by {
-      other = practiced_totals(sections, plan, goal.target, j)
-      exact.still_at_most(latest, least, other.spent(goal.restart_delay), other.wins)
-    }
   }
 }
