@@ -33,16 +33,29 @@ The target and the delay for restarting are in whole frames too:
 A route of 30 sections with 200 times each takes about 3 seconds, and one of 50 with 500 each about 25. Time and memory grow with the frames between your sum of best and the target. NOTES.md says what the advice assumes, and src/planner.stet explains the method.
 
 ## What's proved
-These hold whenever the planner returns, whatever Go answers:
+The proofs start from the sections as they were read, and stop at the numbers that are handed over to be printed. They're about runs that don't panic. src/strategies.stet defines a way of resetting and its expected play.
+
+These hold whatever Go answers:
 - A target is called unbeatable exactly when no choice of recorded times is under it. A tie isn't enough.
 - From every cutoff, your best times would still beat the target, and the cutoff at the finish is under it.
 - No cutoff resets a run that has matched your best times.
 
-It's also proved, of the problem and not of the code, that if continuing pays at some time, it pays at any faster one. So one cutoff for each checkpoint loses nothing.
+These hold if Go's curves and distributions have the values that src/curves.stet defines. That they do is only tested.
+- At every checkpoint and every time, you're told to continue exactly when that's at least as good as resetting. So if you're told to continue at some time, you are at any faster one, and rounding plays no part.
+- No way of resetting at checkpoints has less expected play, even one that looks at each section's time and not just the total.
+- The expected play and the chance of a win are exactly those of the printed cutoffs. That chance is above 0, with or without practice, so it's safe to divide by.
+- While you keep the printed cutoffs, no section would repay practice more than the one that's named. Its figure is exact, and is less than your expected play. None is named only if none would save time. With new cutoffs another section may do better, as NOTES.md explains.
+
+## What's checked as it runs
+A check that fails stops the program with exit code 101, before any advice is printed.
+- Each round of the search but the last has to make a cutoff earlier, and none later. So the number of rounds is proved to have a limit, as is the number of steps in each bisection. It's also proved that only a wrong value from Go can fail this check. The limits are loose, and say nothing useful about speed.
+- Go's sums, differences, products, quotients and comparisons of fractions are checked on every call.
+- Overflows, indexes and the types of Go's answers are checked where the compiler couldn't rule out a fault.
 
 ## What's only tested
-- That the cutoffs give the least expected time. Small routes are compared with every possible way of resetting, and an hour-long one with a separate calculation in Python.
-- The expected time, the number of attempts and the section to practice.
-- The arithmetic in Go, reading the times, and printing the advice.
+- Go's curves and distributions, against plain versions of the definitions that the proofs use, and that calls to Go return.
+- Reading the times and the options, and the exit codes.
+- Printing the advice, which includes the Timer and Behind best columns, the hours, the number of attempts and all rounding.
+- That of sections where practice helps equally, the earliest is named.
 
-That the search ends isn't proved. Overflows, indexes and the types of Go's answers are checked at run time, where the compiler couldn't rule out a fault.
+Small routes are also compared with every possible way of resetting, and the practice advice with a plain model on up to eight sections. test/long_route.py, which needs python3, checks all that's printed for an hour-long route against a separate exact calculation.
