@@ -33,7 +33,7 @@ The target and the delay for restarting are in whole frames too:
 A route of 30 sections with 200 times each takes about 3 seconds, and one of 50 with 500 each about 25. Time and memory grow with the frames between your sum of best and the target. NOTES.md says what the advice assumes, and src/planner.stet explains the method.
 
 ## What's proved
-The proofs start from the sections as they were read, and stop at the numbers that are handed over to be printed. They're about runs that don't panic. src/strategies.stet defines a way of resetting and its expected play.
+The proofs start from the sections as they were read, and stop at the numbers that are handed over to be printed. They don't rule out a panic. src/strategies.stet defines a way of resetting and its expected play.
 
 These hold whatever Go answers:
 - A target is called unbeatable exactly when no choice of recorded times is under it. A tie isn't enough.
