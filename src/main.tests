@@ -112,3 +112,11 @@ test "each kind of bad line is explained" with scenarios {
     expect run_command("- --target 9 --restart 0", input) == refusal(message)
   })
 }
+
+test "files that are joined give one route, though each has a byte-order mark" with scenarios {
+  with_tool(() => {
+    input = "\u{feff}# Attempts: 9\nCave: 10 20\n" + "\u{feff}# Attempts: 8\nBoss: 100 110\n"
+    expect run_command("- --target 121 --restart 37", input)
+      == run_command("times --target 121 --restart 37")
+  })
+}
