@@ -35,3 +35,20 @@ test "any text is either refused, or has a try in each section" (name: Text, tri
   sections = parse("{name}: {tries}") catch _ { return }
   expect not sections.is_empty() and sections.all(section => section.tries() > 0)
 }
+
+// What an editor, a keyboard or a paste can leave in a file without its writer seeing it.
+const unseen = " \t\u{a0}\u{ad}\u{2003}\u{200b}\u{200e}\u{200f}\u{202a}\u{2060}\u{3000}\u{feff}"
+
+fn indent(picks: [u8]) -> Text {
+  chars = unseen.char_list()
+  picks.map(pick => "{chars[Int(pick) % chars.size]}").join("")
+}
+
+test "a line means the same, whatever can't be seen at its start" (picks: List<u8>) {
+  start = "Cave: 1\n{indent(picks)}"
+  expect parse(start) == parse("Cave: 1")
+  expect parse("{start}# Attempts: 2") == parse("Cave: 1")
+  expect parse("{start}Boss: 2") == parse("Cave: 1\nBoss: 2")
+  expect parse("{start}Cave: 2") fails :at_line(2, :repeated_name)
+  expect parse("{start}: 2") fails :at_line(2, :no_name)
+}
