@@ -1,4 +1,5 @@
 // Reads a player's practice times. Each section has a line, such as `Forest: 1200 1260 x400`.
+import unicode
 import ./route { FinishTime, Frames, Section }
 
 pub type Problem =
@@ -33,8 +34,9 @@ fn Problem.message(self) -> LogLine {
 
 pub fn parse(text: Str) -> List<Section> {
   var sections = List<Section>(), names = Set<Text>(), total_frames = 0
-  for index, line in text.trim_prefix("\u{feff}").lines() {
-    if line.is_blank() or line.trim_start().starts_with("#") { continue }
+  for index, written in text.lines() {
+    (_, line) = unicode.split_prefix_where(written, is_unseen)
+    if line.is_empty() or line.starts_with("#") { continue }
     section = parse_section(line, edit total_frames) catch problem {
       fail Invalid.at_line(index + 1, problem)
     }
@@ -48,6 +50,9 @@ pub fn parse(text: Str) -> List<Section> {
   sections
 }
 
+// This includes a byte-order mark, which can begin any line once files have been joined.
+fn is_unseen(char: Char) -> Bool { char.is_space() or unicode.is_default_ignorable(char) }
+
 // The whole file's frames have to fit in an Int, so that no later sum of them can overflow.
 fn parse_section(line: Str, edit total_frames: Int) -> Section {
   (name, some(tries)) = line.cut(':') else fail Problem.no_name
@@ -59,7 +64,7 @@ fn parse_section(line: Str, edit total_frames: Int) -> Section {
 
   if tries.is_blank() { fail Problem.no_tries }
 
-  var section = Section { name: name.trim(), finishes: [] }
+  var section = Section { name: unicode.trim(name), finishes: [] }
   for word in tries.words() {
     frames = parse_frames(word)
     total_frames = total_frames.checked_add(frames) else fail Problem.too_many_frames

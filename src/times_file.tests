@@ -17,6 +17,7 @@ test "what's written is read back" (tries: model.Route) {
 
 expect parse("# nothing yet\n") fails :no_sections
 expect parse("A: 1\n\nA : 2") fails :at_line(3, :repeated_name)
+expect parse("A: 1\nA\u{a0}: 2") fails :at_line(2, :repeated_name)
 expect parse("A:") fails :at_line(1, :no_tries)
 expect parse("A: 5 0") fails :at_line(1, :instant_finish)
 expect parse("A: 9223372036854775808") fails :at_line(1, :too_many_frames)
