@@ -1,4 +1,4 @@
-import server/scenarios { CommandResult, run_command }
+import server/scenarios { CommandResult, run_command, write_file }
 
 fn with_tool(scene: fn()) {
   scenarios.run(main, autostart: false, files: [("times", "Cave: 10 20\nBoss: 100 110\n")], scene)
@@ -118,5 +118,18 @@ test "files that are joined give one route, though each has a byte-order mark" w
     input = "\u{feff}# Attempts: 9\nCave: 10 20\n" + "\u{feff}# Attempts: 8\nBoss: 100 110\n"
     expect run_command("- --target 121 --restart 37", input)
       == run_command("times --target 121 --restart 37")
+  })
+}
+
+test "names that are lost to their encoding aren't called the same" with scenarios {
+  with_tool(() => {
+    // These are Лес and Дом in Windows-1251.
+    forest: [u8] = [0xcb, 0xe5, 0xf1]
+    house: [u8] = [0xc4, 0xee, 0xec]
+    write_file("russian", concat([forest, ": 10 20\n", house, ": 100 110\n"]))
+    expect run_command("russian --target 121 --restart 37") == refusal(
+      "line 2: this name would be shown just like an earlier one, so save the file as UTF-8,"
+        + " without control characters"
+    )
   })
 }
