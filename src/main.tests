@@ -1,3 +1,4 @@
+import unicode
 import server/scenarios { CommandResult, run_command, write_file }
 
 fn with_tool(scene: fn()) {
@@ -131,5 +132,40 @@ test "names that are lost to their encoding aren't called the same" with scenari
       "line 2: this name would be shown just like an earlier one, so save the file as UTF-8,"
         + " without control characters"
     )
+  })
+}
+
+fn as_seen(text: Str) -> Text {
+  unicode.trim(unicode.split_where(text, unicode.is_default_ignorable).join(""))
+}
+
+// How a name may end, and how that should look in the advice.
+const odd_endings: List<(List<u8>, Text)> = [
+  ([], ""),
+  (copy " \u{200b}".bytes, ""),
+  (copy "\u{200f}".bytes, ""),
+  (copy "é".bytes, "é"),
+  (copy "\u{202e}".bytes, "\u{fffd}"),
+  ([0x01], "\u{fffd}"),
+  ([0x1b], "\u{fffd}"),
+  ([0xe8], "\u{fffd}"),
+  ([0xe9], "\u{fffd}"),
+]
+
+test "names are refused just when the advice couldn't tell them apart" with scenarios {
+  (first, first_seen) = each(odd_endings)
+  (second, second_seen) = each(odd_endings)
+  with_tool(() => {
+    write_file("odd", concat(["A", first, ": 1 2\nA", second, ": 1"]))
+    result = run_command("odd --target 9 --restart 0")
+    if first_seen == second_seen {
+      expect result.exit_code == 2
+      expect result.stderr.contains(if first_seen == "\u{fffd}" { "UTF-8" } else { "same name" })
+    } else {
+      lines = result.stdout.lines()
+      expect as_seen(lines[3].cut_text("  ").0) == "A{first_seen}"
+      expect as_seen(lines[4].cut_text("(finish)").0) == "A{second_seen}"
+      expect as_seen(lines[7].cut('.').0) == "Practice: A{first_seen}"
+    }
   })
 }
