@@ -25,6 +25,6 @@ The spec leaves these open. Each has the answer that the program uses today.
 - A section that has only failures makes every target unbeatable. One with no tries at all is refused.
 - A finish takes at least 1 frame, and a failure may take 0. A file whose frames add up to more than a signed 64-bit integer holds is refused.
 - Spaces of any kind and invisible characters, such as a byte-order mark, are ignored at the start of every line.
-- Sections need different names, without colons. Control characters and bytes that aren't UTF-8 are shown as U+FFFD.
+- Sections need different names, without colons. Control characters and bytes that aren't UTF-8 are shown as U+FFFD. Names that differ only in those, or in invisible characters, are refused.
 - Timers, hours and averages are rounded to the nearest digit shown, halves up. The cutoff in frames is the exact one.
 - A frame rate may have up to six decimal places.

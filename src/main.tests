@@ -129,8 +129,8 @@ test "names that are lost to their encoding aren't called the same" with scenari
     house: [u8] = [0xc4, 0xee, 0xec]
     write_file("russian", concat([forest, ": 10 20\n", house, ": 100 110\n"]))
     expect run_command("russian --target 121 --restart 37") == refusal(
-      "line 2: this name would be shown just like an earlier one, so save the file as UTF-8,"
-        + " without control characters"
+      "line 2: this name would be shown like an earlier one,"
+        + " so use UTF-8 with no control characters"
     )
   })
 }

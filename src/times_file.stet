@@ -1,10 +1,12 @@
 // Reads a player's practice times. Each section has a line, such as `Forest: 1200 1260 x400`.
+import printf
 import unicode
 import ./route { FinishTime, Frames, Section }
 
 pub type Problem =
   | no_name
   | repeated_name
+  | garbled_name
   | no_tries
   | not_frames(word: Text)
   | instant_finish
@@ -25,6 +27,8 @@ fn Problem.message(self) -> LogLine {
   match self {
     :no_name => "expected a name, a colon and a space, as in `Forest: 1200 x400`"
     :repeated_name => "an earlier section has the same name"
+    :garbled_name =>
+      "this name would be shown like an earlier one, so use UTF-8 with no control characters"
     :no_tries => "a section needs at least one time or failure"
     :not_frames(word) => "expected whole frames, such as 1200 or x400, but found {word}"
     :instant_finish => "a section can't be finished in 0 frames"
@@ -41,8 +45,11 @@ pub fn parse(text: Str) -> List<Section> {
       fail Invalid.at_line(index + 1, problem)
     }
 
-    if names.has(section.name) { fail Invalid.at_line(index + 1, :repeated_name) }
-    names.add(section.name)
+    if not names.add(without(section.name, unicode.is_default_ignorable)) {
+      is_garbled = section.name.contains("\u{fffd}")
+      fail Invalid.at_line(index + 1, if is_garbled { :garbled_name } else { :repeated_name })
+    }
+
     sections.push(section)
   }
 
@@ -64,7 +71,7 @@ fn parse_section(line: Str, edit total_frames: Int) -> Section {
 
   if tries.is_blank() { fail Problem.no_tries }
 
-  var section = Section { name: unicode.trim(name), finishes: [] }
+  var section = Section { name: shown_name(name), finishes: [] }
   for word in tries.words() {
     frames = parse_frames(word)
     total_frames = total_frames.checked_add(frames) else fail Problem.too_many_frames
@@ -76,6 +83,16 @@ fn parse_section(line: Str, edit total_frames: Int) -> Section {
   }
 
   section
+}
+
+// A table leaves out direction marks, so the rest of the advice has to as well.
+fn shown_name(written: Str) -> Text {
+  name = without(written, char => char is '\u{200e}' | '\u{200f}' | '\u{61c}')
+  printf.replace_control_chars(name)
+}
+
+fn without(name: Str, is_left_out: fn(Char) -> Bool) -> Text {
+  unicode.trim(unicode.split_where(name, is_left_out).join(""))
 }
 
 fn parse_frames(word: Str) -> Frames {
