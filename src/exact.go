@@ -194,14 +194,18 @@ func DistributionAlwaysZero() *Distribution {
 
 func (d *Distribution) Total() Fraction { return d.tail.At(0) }
 
+// Weigh goes backward through time, so that the curve's value is a running total of its drops.
 func (d *Distribution) Weigh(curve *Curve) Fraction {
+	inEither := maps.Clone(curve.blocks)
+	maps.Copy(inEither, d.tail.blocks)
+
 	var sum, product big.Int
-	for index := range d.tail.blocks {
-		start := index * blockSize
-		value := curve.numeratorAt(start)
-		for i := range blockSize {
-			sum.Add(&sum, product.Mul(value, d.tail.dropAt(start+i)))
-			value.Sub(value, curve.dropAt(start+i))
+	value := new(big.Int).Set(&curve.floor)
+	for _, index := range slices.Backward(slices.Sorted(maps.Keys(inEither))) {
+		drops, chances := curve.blocks[index], d.tail.blocks[index]
+		for i := blockSize - 1; i >= 0; i-- {
+			value.Add(value, curve.slice(drops, i, i+1))
+			sum.Add(&sum, product.Mul(value, d.tail.slice(chances, i, i+1)))
 		}
 	}
 
