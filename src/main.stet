@@ -30,8 +30,8 @@ fn read_sections(path: Path?) -> List<Section> {
 }
 
 fn advise(sections: [Section], goal: Goal, fps: FrameRate) -> (Text, u8) {
-  claim before report.unbeatable(_, target) {
-    target == goal.target and route.is_unbeatable(sections, target)
+  claim before report.unbeatable(reason, target) {
+    target == goal.target and route.is_unbeatable(sections, target) and reason.is_true_of(sections)
   }
 
   // The plan and the suggestion that are put into words are the proved ones, for this route.

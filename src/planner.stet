@@ -113,6 +113,7 @@ pub fn best_plan(sections: [Section], goal: Goal) -> Plan {
   claim if succeeds and curves.are_right() { has_right_advice(result, sections, goal) }
   claim if succeeds and curves.are_right() { is_quickest(result, sections, goal) }
   claim if fails { route.is_unbeatable(sections, goal.target) }
+  claim if fails route.Unbeatable(reason) { reason.is_true_of(sections) }
 
   // The search ends, whatever Go answers. `terminates` would need each call of Go to return.
   claim work_backward.calls.size <= 2 + sections.size * goal.target
@@ -178,6 +179,7 @@ fn work_backward(sections: [Section], goal: Goal, expected_frames: read Fraction
   }
 
   claim if fails { route.is_unbeatable(sections, goal.target) }
+  claim if fails route.Unbeatable(reason) { reason.is_true_of(sections) }
   claim before Attempt.frames_to_win(attempt, _) {
     if curves.are_right() { attempt.chance.top() > 0 }
   }

@@ -40,10 +40,22 @@ pub spec fn is_unbeatable(sections: [Section], target: Int) -> Bool {
   }
 }
 
+pub spec fn Unbeatable.is_true_of(self, sections: [Section]) -> Bool {
+  match self {
+    :never_finished(name) => any section in sections {
+      section.name == name and section.finishes.size == 0
+    }
+    :too_slow(sum) => any times: List<FinishTime> {
+      is_best_run(sections, times) and times.sum() == sum
+    }
+  }
+}
+
 // Returns each section's best time, or fails if even those don't beat the target.
 pub fn winning_run(sections: [Section], target: Frames) -> List<FinishTime> {
   claim if succeeds { is_best_run(sections, result) and result.sum() < target }
   claim if fails { is_unbeatable(sections, target) }
+  claim if fails Unbeatable(reason) { reason.is_true_of(sections) }
 
   var bests = List<FinishTime>()
   for section in sections {

@@ -9,5 +9,5 @@ test "tying the target doesn't beat it" {
 
 test "a section that was only ever failed rules out any target" {
   boss = Section { name: "Boss", finishes: [], failures: [5] }
-  expect winning_run([forest, boss], Int.max_value()) fails :never_finished("Boss")
+  expect winning_run([forest, boss, castle], Int.max_value()) fails :never_finished("Boss")
 }
