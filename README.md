@@ -13,7 +13,7 @@ Give each section a line, in the order of the run, as examples/castle.txt does:
     Tower: 7200 7260 7380 7740 x3300 x6000
     Dragon: 10800 10860 11040 11160 11400 x9000
 
-The target and the delay for restarting are in whole frames too:
+A line that starts with `#` is skipped, so don't start a name with one. The target and the delay for restarting are in whole frames too:
 
     $ tmp/when-to-reset examples/castle.txt --target 33000 --restart 900
     Continue if the run's total frames are at or under the cutoff. Otherwise reset.
@@ -36,7 +36,7 @@ A route of 30 sections with 200 times each takes about 3 seconds, and one of 50 
 The proofs start from the sections as they were read, and stop at the numbers that are handed over to be printed. They don't rule out a panic. src/strategies.stet defines a way of resetting and its expected play.
 
 These hold whatever Go answers:
-- A target is called unbeatable exactly when no choice of recorded times is under it. A tie isn't enough.
+- A target is called unbeatable exactly when no choice of recorded times is under it. A tie isn't enough. The reason that's given is true: it's your sum of best, or a section that you never finished.
 - From every cutoff, your best times would still beat the target, and the cutoff at the finish is under it.
 - No cutoff resets a run that has matched your best times.
 
@@ -57,5 +57,6 @@ A check that fails stops the program with exit code 101, before any advice is pr
 - Reading the times and the options, and the exit codes.
 - Printing the advice, which includes the Timer and Behind best columns, the hours, the number of attempts and all rounding.
 - That of sections where practice helps equally, the earliest is named.
+- That running time keeps in step with the number of tries and their spread (test/growth.py). It grows faster with the number of sections.
 
 Small routes are also compared with every possible way of resetting, and the practice advice with a plain model on up to eight sections. test/long_route.py, which needs python3, checks all that's printed for an hour-long route against a separate exact calculation.
