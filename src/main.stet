@@ -1,9 +1,10 @@
 import cli
 import io
+import ./clock { FrameRate }
 import ./curves
 import ./planner { Goal }
 import ./practice
-import ./report { FrameRate }
+import ./report
 import ./route { Frames, Section }
 import ./times_file
 
@@ -11,22 +12,30 @@ import ./times_file
 data Options {
   // a line for each section, such as `Forest: 1200 1260 x400`, where x marks a failure
   times: cli.FileOrDash,
-  target: Frames,       // the time to beat
-  restart: Frames,      // the delay from giving up one attempt to starting the next
-  fps: FrameRate = 60,  // frames per second, to show times and hours
+  target: Length,       // the time to beat, in frames or as m:ss or h:mm:ss
+  restart: Length,      // the delay from giving up one attempt to starting the next
+  fps: FrameRate = 60,  // frames per second, to convert clock times
 }
 
+type Length = clock.Given where not (it is :frames(frames) and frames < 0), "can't be negative"
+
 Options is cli.Cli {
-  times as "TIMES", target as "--target FRAMES", restart as "--restart FRAMES", fps as "--fps RATE"
+  times as "TIMES", target as "--target TIME", restart as "--restart TIME", fps as "--fps RATE"
 }
 
 const exit_unbeatable = 1
 const exit_bad_input = 2
 const exit_output_lost = 3
 
-fn read_sections(path: Path?) -> List<Section> {
-  text = io.reader_or_stdin(path).read_all().utf8_lossy()
-  times_file.parse(text)
+fn option_frames(option: Literal, length: Length, fps: FrameRate) -> Frames {
+  length.in_frames(fps) else fail cli.invalid("when-to-reset", "{option} is out of range")
+}
+
+fn read_input(options: Options) -> (List<Section>, Goal) {
+  target = option_frames("--target", options.target, options.fps)
+  restart_delay = option_frames("--restart", options.restart, options.fps)
+  text = io.reader_or_stdin(options.times.path()).read_all().utf8_lossy()
+  (times_file.parse(text), Goal { target, restart_delay })
 }
 
 fn advise(sections: [Section], goal: Goal, fps: FrameRate) -> (Text, u8) {
@@ -60,11 +69,13 @@ fn advise(sections: [Section], goal: Goal, fps: FrameRate) -> (Text, u8) {
 
 fn main() -> u8 {
   options = cli.read<Options>("when-to-reset") catch e { return cli.report(e) }
-  sections = read_sections(options.times.path()) catch e {
-    return io.report(exit_bad_input, "when-to-reset: {e}")
+  (sections, goal) = read_input(options) catch e {
+    return match e {
+      cli.Error(refusal) => cli.report(refusal)
+      else => io.report(exit_bad_input, "when-to-reset: {e}")
+    }
   }
 
-  goal = Goal { target: options.target, restart_delay: options.restart }
   (advice, exit_code) = advise(sections, goal, options.fps)
   io.write_stdout(advice) catch e {
     return io.report(exit_output_lost, "when-to-reset: output was lost: {e}")

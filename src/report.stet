@@ -1,14 +1,12 @@
-// Words the advice. Nothing is rounded before this module, and nothing here is a decision.
+// Words the advice. No frames are rounded before this module, and nothing here is a decision.
 import big { Integer }
 import printf
 import unicode
+import ./clock { FrameRate, Rate }
 import ./exact { Exact, Fraction, Whole }
 import ./planner { Plan }
 import ./practice { Suggestion }
 import ./route { Frames, Section, Unbeatable }
-
-pub type Rate = Decimal(6)
-pub type FrameRate = Rate where it > 0, "has to be more than 0"
 
 pub fn cutoffs(sections: [Section], plan: Plan, fps: FrameRate) -> Text {
   var rows: List<List<Text>> = [["Checkpoint", "Cutoff", "Timer", "Behind best"]]

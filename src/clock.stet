@@ -1,0 +1,78 @@
+// Exact clock times, and the frames that they round to.
+import ./route { Frames }
+
+pub type Rate = Decimal(6)
+pub type FrameRate = Rate where it > 0, "has to be more than 0"
+
+// A time, of which `second` make one second. That's far finer than LiveSplit's seven decimals,
+// since other timers write its files with more.
+pub type Time = i128
+pub const second: Time = 1_000_000_000_000_000_000
+const places = 18
+
+// LiveSplit counts tenths of a microsecond in an Int. Millions of its longest times fit in a Time.
+const longest: Time = i128(Int.max_value()) * (second / 10_000_000)
+
+// Returns the nearest frame, with halves going up even if the time is negative.
+pub fn nearest_frame(time: Time, fps: FrameRate) -> i128 {
+  one: Rate = 1
+  halves = time.mul_div(i128(fps.units) * 2, second * one.units, :floor)
+    else panic("a second has fewer half frames than it has parts")
+  (halves + 1).floor_div(2)
+}
+
+// A time as it's given on the command line.
+pub type Given = frames(Int) | on_clock(Time)
+
+pub Given is Shown, FromText {
+  misfit = "must be whole frames, or a time such as 9:10 or 1:02:03.5"
+
+  fn text(self) -> Text {
+    match self {
+      :frames(frames) => "{frames}"
+      :on_clock(time) => {
+        (minutes, rest) = (time / (60 * second), time % (60 * second))
+        ticks = Int(rest % second / (second / 10_000_000))
+        "{minutes}:{Int(rest / second).zero_pad(2)}.{ticks.zero_pad(7)}"
+      }
+    }
+  }
+
+  fn read(text: Str) -> Given? {
+    if not text.has(':') { return :frames(try text.to_int()) }
+    if text.cut('.').1 is some(decimals) and decimals.size > 7 { return none }
+    :on_clock(try parse_fields(text))
+  }
+}
+
+// Returns none if the frames don't fit.
+pub fn Given.in_frames(self, fps: FrameRate) -> Frames? {
+  match self {
+    :frames(frames) => Frames.of(frames)
+    :on_clock(time) => Frames.of(nearest_frame(time, fps))
+  }
+}
+
+// Reads `m:ss` or `h:mm:ss`, and any decimals.
+fn parse_fields(text: Str) -> Time? {
+  (whole, decimals) = text.cut('.')
+  fields = whole.split(':').list()
+  if not 2 <= fields.size <= 3 { return none }
+
+  var seconds = i128(try fields[0].parse_digits(10))
+  for field in fields[1..] {
+    number = try field.parse_digits(10)
+    if field.size != 2 or number >= 60 { return none }
+    seconds = seconds * 60 + number
+  }
+
+  time = try seconds.checked_mul(second)
+  fraction = if decimals is some(digits) { try parse_fraction(digits) } else { 0 }
+  if time <= longest - fraction { time + fraction } else { none }
+}
+
+fn parse_fraction(digits: Str) -> Time? {
+  kept = digits.first_bytes(places)
+  if digits[kept.size..].bytes.any(digit => digit != '0') { return none }
+  i128(try kept.parse_digits(10)) * Int(10).pow(places - kept.size)
+}

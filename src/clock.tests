@@ -1,0 +1,58 @@
+fn frames(text: Str, fps: FrameRate) -> Frames? { (try Given.read(text)).in_frames(fps) }
+
+test frames {
+  "33000", 30               => 33000
+  "9:10", 60                => 33000
+  "90:00", 60               => 324_000
+  "1:02:03.5", 60           => 223_410
+  "0:04:05.5", 59.94        => 14715
+  "0:00.025", 60            => 2
+  "0:00.0249999", 60        => 1
+  "0:00.0000001", 5_000_000 => 1
+}
+
+test "a clock time has to be laid out exactly" {
+  text = each(
+    "",
+    "1.5",
+    ":10",
+    "1:",
+    "1:5",
+    "1:005",
+    "1:60",
+    "1:60:00",
+    "1:5:00",
+    "1:00:00:00",
+    "-1:00",
+    "+1:00",
+    "1:+1",
+    "1:00.",
+    "1:00.12345678",
+    "1:00.00000000",
+    "1:00.-1",
+    "1:00.1.1",
+    "1.00:00:00",
+    " 1:00",
+    "1:00.é",
+  )
+
+  expect Given.read(text) is none
+}
+
+test "a time that's too large has no frames" {
+  expect frames("256204778:48:05.4775807", 60) == 55_340_232_221_129
+  expect frames("256204778:48:05.4775808", 60) is none
+  expect frames("{Int.max_value()}:00:00", 60) is none
+  expect frames("1000:00:00", 9_000_000_000_000) is none
+}
+
+test "halves go up on both sides of 0" {
+  half = second / 100
+  expect nearest_frame(half, 50) == 1 and nearest_frame(half - 1, 50) == 0
+  expect nearest_frame(-half, 50) == 0 and nearest_frame(-half - 1, 50) == -1
+}
+
+test "a clock time is read back as it's printed" (ticks: u32, hours: u8) {
+  given = Given.on_clock(second / 10_000_000 * ticks + second * 3600 * hours)
+  expect Given.read("{given}") == given
+}
