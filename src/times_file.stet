@@ -86,8 +86,9 @@ fn parse_section(line: Str, edit total_frames: Int) -> Section {
 }
 
 // A table leaves out direction marks, so the rest of the advice has to as well.
-fn shown_name(written: Str) -> Text {
-  name = without(written, char => char is '\u{200e}' | '\u{200f}' | '\u{61c}')
+pub fn shown_name(written: Str) -> Text {
+  (_, seen) = unicode.split_prefix_where(written, is_unseen)
+  name = without(seen, char => char is '\u{200e}' | '\u{200f}' | '\u{61c}')
   printf.replace_control_chars(name)
 }
 

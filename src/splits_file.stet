@@ -1,0 +1,125 @@
+// Picks out the parts of a LiveSplit file that may be needed. Times and dates stay as text, since a
+// bad one only matters if it's used. That text is empty if the file has none.
+import xml
+import ./times_file
+
+pub data Run { offset: Text = "", attempts: List<Attempt> = [], segments: List<Segment> = [] }
+pub data Attempt { id: Text, started: Text, ended: Text, pause: Text }
+
+pub data Segment {
+  name: Text,  // with its position, as in `2. Mines`
+  personal_best: Text,
+  times: Map<Text, Text>,  // by the id of their attempt
+}
+
+pub type Invalid =
+  | malformed(xml.ParseError)
+  | no_segments
+  | repeated_attempt(id: Text)
+  | repeated_time(section: Text, id: Text)
+
+pub Invalid is Shown {
+  fn text(self) -> LogLine {
+    match self {
+      :malformed(error) => "the XML is malformed: {error}"
+      :no_segments => "there are no segments"
+      :repeated_attempt(id) => "two attempts have the id {id}"
+      :repeated_time(section, id) => "section {section}: two times have the id {id}"
+    }
+  }
+}
+
+// An autosplitter's settings can have any shape, and nothing here recurses.
+const no_limits = xml.Limits { max_depth: Int.max_value(), max_attributes: Int.max_value() }
+
+pub fn parse(text: Str) -> Run {
+  var reader = xml.new_reader(text, no_limits)
+  run = read_document(edit reader) catch xml.ParseError(error) { fail Invalid.malformed(error) }
+  if run.segments.is_empty() { fail Invalid.no_segments }
+
+  var ids = Set<Text>()
+  for attempt in run.attempts {
+    if not attempt.id.is_empty() and not ids.add(attempt.id) {
+      fail Invalid.repeated_attempt(attempt.id)
+    }
+  }
+
+  run
+}
+
+fn read_document(edit reader: xml.Reader) -> Run {
+  var run = Run {}
+  while next_child(edit reader, 0, "Run") {
+    while reader.next_child(1) {
+      match reader.qualified_name {
+        "Offset" => run.offset = trimmed_text(edit reader)
+        "AttemptHistory" => while next_child(edit reader, 2, "Attempt") {
+          run.attempts.push(read_attempt(edit reader))
+        }
+        "Segments" => while next_child(edit reader, 2, "Segment") {
+          run.segments.push(read_segment(edit reader, run.segments.size + 1))
+        }
+        else => {}
+      }
+    }
+  }
+
+  run
+}
+
+fn read_attempt(edit reader: xml.Reader) -> Attempt {
+  Attempt {
+    id: attribute(reader, "id"),
+    started: attribute(reader, "started"),
+    ended: attribute(reader, "ended"),
+    pause: child_text(edit reader, "PauseTime"),
+  }
+}
+
+fn read_segment(edit reader: xml.Reader, position: Int) -> Segment {
+  var name = "", personal_best = "", times = Map<Text, Text>()
+  var repeated_id: Text? = none  // It's reported at the end, since the name may come last.
+  depth = reader.depth()
+  while reader.next_child(depth) {
+    match reader.qualified_name {
+      "Name" => name = reader.inner_text()
+      "SplitTimes" => while next_child(edit reader, depth + 1, "SplitTime") {
+        if attribute(reader, "name") == "Personal Best" {
+          personal_best = child_text(edit reader, "RealTime")
+        }
+      }
+      "SegmentHistory" => while next_child(edit reader, depth + 1, "Time") {
+        id = attribute(reader, "id")
+        if id.is_empty() { continue }
+        if times.has(id) { repeated_id = repeated_id else id }
+        times[id] = child_text(edit reader, "RealTime")
+      }
+      else => {}
+    }
+  }
+
+  section = "{position}. {times_file.shown_name(name)}"
+  if repeated_id is some(id) { fail Invalid.repeated_time(section, id) }
+  Segment { name: section, personal_best, times }
+}
+
+// Moves to the next child with this name, of the element that's open at `depth`. If there's none,
+// it moves past that element's end, and returns false.
+fn next_child(edit reader: xml.Reader, depth: Int, name: Str) -> Bool {
+  while reader.next_child(depth) {
+    if reader.qualified_name == name { return true }
+  }
+
+  false
+}
+
+fn child_text(edit reader: xml.Reader, name: Str) -> Text {
+  var text = ""
+  depth = reader.depth()
+  while next_child(edit reader, depth, name) { text = trimmed_text(edit reader) }
+  text
+}
+
+fn trimmed_text(edit reader: xml.Reader) -> Text { reader.inner_text().trim() }
+
+fn attribute(reader: xml.Reader, name: Str) -> Text { (reader.attribute(name) else "").trim() }
