@@ -53,13 +53,25 @@ pub fn Given.in_frames(self, fps: FrameRate) -> Frames? {
   }
 }
 
-// Reads `m:ss` or `h:mm:ss`, and any decimals.
-fn parse_fields(text: Str) -> Time? {
+// Reads `[-][d.]hh:mm:ss[.fraction]`, as LiveSplit writes it. Returns none if it's too large.
+pub fn parse_span(text: Str) -> Time? {
+  unsigned = text.trim_prefix("-")
+  hours_at = try unsigned.find(':') - 2
+  (days, rest) = (try unsigned.slice(0, hours_at), try unsigned.slice(hours_at, unsigned.size))
+  if rest.count(":") != 2 { return none }
+
+  day_count = if days.is_empty() { 0 } else { try (try days.strip_suffix(".")).parse_digits(10) }
+  time = try parse_fields(rest, i128(day_count) * 24)
+  if text.starts_with("-") { -time } else { time }
+}
+
+// Reads `m:ss` or `h:mm:ss`, and any decimals. `carried` is added to the first field.
+fn parse_fields(text: Str, carried: i128 = 0) -> Time? {
   (whole, decimals) = text.cut('.')
   fields = whole.split(':').list()
   if not 2 <= fields.size <= 3 { return none }
 
-  var seconds = i128(try fields[0].parse_digits(10))
+  var seconds = carried + try fields[0].parse_digits(10)
   for field in fields[1..] {
     number = try field.parse_digits(10)
     if field.size != 2 or number >= 60 { return none }

@@ -56,3 +56,44 @@ test "a clock time is read back as it's printed" (ticks: u32, hours: u8) {
   given = Given.on_clock(second / 10_000_000 * ticks + second * 3600 * hours)
   expect Given.read("{given}") == given
 }
+
+test "a time in a file may have a sign, days and a fraction" {
+  expect parse_span("00:01:30") == 90 * second
+  expect parse_span("-00:00:02.5") == -5 * second / 2
+  expect parse_span("1.03:46:40") == 100_000 * second
+  expect parse_span("-1.03:46:40.0040000") == -100_000 * second - second / 250
+  expect parse_span("27:46:40") == 100_000 * second
+  expect parse_span("00:00:00.000000000000000001000") == 1
+  expect parse_span("10675199.02:48:05.4775807") == longest
+}
+
+test "a time in a file has to be laid out exactly, and fit" {
+  text = each(
+    "",
+    "30",
+    "01:30",
+    "0:01:30",
+    "100:01:30",
+    "00:60:00",
+    "00:00:60",
+    "00:00:3x",
+    "00:00:30.",
+    "00:00:30,5",
+    "+00:00:30",
+    "--00:00:30",
+    "-",
+    ".00:00:30",
+    "1.1.00:00:30",
+    "1.-1:00:30",
+    "1:00:00:30",
+    "1.00:30",
+    "é0:00:30",
+    "00:00.1:30",
+    "00:00:00.0000000000000000001",
+    "10675199.02:48:05.4775808",
+    "-10675200.00:00:00",
+    "{Int.max_value()}.00:00:00",
+    "99999999999999999999.00:00:00",
+  )
+  expect parse_span(text) is none
+}

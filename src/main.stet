@@ -2,20 +2,23 @@ import cli
 import io
 import ./clock { FrameRate }
 import ./curves
+import ./livesplit
 import ./planner { Goal }
 import ./practice
 import ./report
 import ./route { Frames, Section }
+import ./splits_file
 import ./times_file
 
 // Says when to reset a speedrun, to get a personal best in the least expected time.
 data Options {
   // a line for each section, such as `Forest: 1200 1260 x400`, where x marks a failure
   times: cli.FileOrDash,
-  target: Length,       // the time to beat, in frames or as m:ss or h:mm:ss
+  livesplit: Bool,      // read TIMES as a LiveSplit file, whose Personal Best is the default target
+  target: Length?,      // the time to beat, in frames or as m:ss or h:mm:ss
   restart: Length,      // the delay from giving up one attempt to starting the next
   fps: FrameRate = 60,  // frames per second, to convert clock times
-}
+} where livesplit or target is not none, "--target is needed"
 
 type Length = clock.Given where not (it is :frames(frames) and frames < 0), "can't be negative"
 
@@ -31,11 +34,23 @@ fn option_frames(option: Literal, length: Length, fps: FrameRate) -> Frames {
   length.in_frames(fps) else fail cli.invalid("when-to-reset", "{option} is out of range")
 }
 
-fn read_input(options: Options) -> (List<Section>, Goal) {
-  target = option_frames("--target", options.target, options.fps)
-  restart_delay = option_frames("--restart", options.restart, options.fps)
+data Input { sections: List<Section>, goal: Goal, summary: Text = "" }
+
+fn read_input(options: Options) -> Input {
+  fps = options.fps
+  given_target = options.target.map(length => option_frames("--target", length, fps))
+  restart_delay = option_frames("--restart", options.restart, fps)
   text = io.reader_or_stdin(options.times.path()).read_all().utf8_lossy()
-  (times_file.parse(text), Goal { target, restart_delay })
+  if not options.livesplit {
+    target = given_target else panic("Options needs a target for a plain file")
+    return Input { sections: times_file.parse(text), goal: Goal { target, restart_delay } }
+  }
+
+  run = splits_file.parse(text)
+  history = livesplit.history(run, fps)
+  target = given_target else livesplit.personal_best(run, fps)
+  summary = report.summary(history.attempt_count, history.sections, target, fps)
+  Input { sections: history.sections, goal: Goal { target, restart_delay }, summary }
 }
 
 fn advise(sections: [Section], goal: Goal, fps: FrameRate) -> (Text, u8) {
@@ -69,15 +84,15 @@ fn advise(sections: [Section], goal: Goal, fps: FrameRate) -> (Text, u8) {
 
 fn main() -> u8 {
   options = cli.read<Options>("when-to-reset") catch e { return cli.report(e) }
-  (sections, goal) = read_input(options) catch e {
+  input = read_input(options) catch e {
     return match e {
       cli.Error(refusal) => cli.report(refusal)
       else => io.report(exit_bad_input, "when-to-reset: {e}")
     }
   }
 
-  (advice, exit_code) = advise(sections, goal, options.fps)
-  io.write_stdout(advice) catch e {
+  (advice, exit_code) = advise(input.sections, input.goal, options.fps)
+  io.write_stdout(input.summary + advice) catch e {
     return io.report(exit_output_lost, "when-to-reset: output was lost: {e}")
   }
 

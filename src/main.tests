@@ -194,3 +194,94 @@ test "names are refused just when the advice couldn't tell them apart" with scen
     }
   })
 }
+
+const skips: Str = embed "samples/skips.lss"
+const one_run: Str = embed "samples/one_run.lss"
+const no_best: Str = embed "samples/no_best.lss"
+const bad_time: Str = embed "samples/bad_time.lss"
+
+fn run_livesplit(file: Str, options: Str) -> CommandResult {
+  write_file("run.lss", file)
+  run_command("run.lss --livesplit {options}")
+}
+
+test "a LiveSplit file may have skipped splits, stray times and any names" with scenarios {
+  stdout = """
+    Attempts: 6. Finishes: 15. Failures: 0. Target: 5880 (1:38.000).
+
+    Continue if the run's total frames are at or under the cutoff. Otherwise reset.
+
+    Checkpoint        Cutoff     Timer  Behind best
+    1. #1 Boss           659  0:10.983         +119
+    2. Act 2: Boss      1799  0:29.983         +179
+    3. Boss             3599  0:59.983         +239
+    4. Boss (finish)    5879  1:37.983         +239
+
+    Expected play: 0.10 hours (21870.0 frames), over 7.5 attempts.
+    Practice: 4. Boss. If 1 try in 10 there became your best time,
+    expected play would fall to 0.09 hours (19849.1 frames).
+
+    """
+
+  with_tool(() => {
+    expect run_command("- --livesplit --restart 120 --target 1:38", input: skips)
+      == CommandResult { stdout }
+  })
+}
+
+test "repeating a personal best only ties it" with scenarios {
+  with_tool(() => {
+    expect run_livesplit(one_run, "--restart 0") == CommandResult {
+      exit_code: 1,
+      stdout: "Attempts: 1. Finishes: 3. Failures: 0. Target: 1802 (0:30.033).\n\n"
+        + unbeatable("1802: the best times only tie it").stdout,
+    }
+
+    fps = each("0.5", "24", "29.97", "59.94", "60.0988", "1000", "12345.678901")
+    expect run_livesplit(one_run, "--restart 0 --fps {fps}").stdout.ends_with("only tie it.\n")
+  })
+}
+
+test "the Personal Best is only needed if there's no --target" with scenarios {
+  (best, message) = each(
+    ("", "the last section has no Personal Best, so give a --target"),
+    ("-00:00:01", `section "3. C": the Personal Best is negative or too large, so give a --target`),
+    ("soon", `section "3. C", Personal Best: ` + "{expected_time} soon"),
+  )
+
+  with_tool(() => {
+    file = one_run.replace("00:00:30.0250000", best)
+    expect run_livesplit(file, "--restart 0") == refusal(message)
+    expect run_livesplit(file, "--restart 0 --target 1803").exit_code == 0
+  })
+}
+
+const expected_time = "expected a time such as 00:01:30.5, of at most 29,000 years, but found"
+
+test "a bad LiveSplit file is refused, with the place that's at fault" with scenarios {
+  (file, message) = each<(Text, Text)>(
+    (no_best, "the last section has no Personal Best, so give a --target"),
+    (bad_time, `section "2. Boss", attempt 2: ` + "{expected_time} 00:00:3x"),
+    (
+      bad_time.replace("00:00:3x", "10675200.00:00:00"),
+      `section "2. Boss", attempt 2: ` + "{expected_time} 10675200.00:00:00",
+    ),
+    (bad_time.replace(`Attempt id="2"`, `Attempt id="1"`), "two attempts have the id 1"),
+    (bad_time.replace(`Time id="2"`, `Time id="1"`), `section "1. Cave": two times have the id 1`),
+    ("<Run />", "there are no segments"),
+    ("<Run>", "the XML is malformed: the document ends too soon, on line 1, column 6"),
+  )
+
+  with_tool(() => {
+    expect run_livesplit(file, "--restart 0:10") == refusal(message)
+  })
+}
+
+test "times are refused if their frames don't fit" with scenarios {
+  with_tool(() => {
+    file = one_run.replace("00:00:10.0110000", "20.00:00:00")
+    expect run_livesplit(file, "--restart 0 --fps 9000000000000") == refusal(
+      `section "3. C", attempt 1: ` + "the times add up to more than {Int.max_value()} frames"
+    )
+  })
+}

@@ -8,6 +8,13 @@ import ./planner { Plan }
 import ./practice { Suggestion }
 import ./route { Frames, Section, Unbeatable }
 
+pub fn summary(attempts: Size, sections: [Section], target: Frames, fps: FrameRate) -> Text {
+  finishes = sections.sum(section => section.finishes.size)
+  failures = sections.sum(section => section.failures.size)
+  "Attempts: {attempts}. Finishes: {finishes}. Failures: {failures}."
+    + " Target: {target} ({timer(target, fps)}).\n\n"
+}
+
 pub fn cutoffs(sections: [Section], plan: Plan, fps: FrameRate) -> Text {
   var rows: List<List<Text>> = [["Checkpoint", "Cutoff", "Timer", "Behind best"]]
   for i, section in sections {

@@ -1,5 +1,6 @@
 // Picks out the parts of a LiveSplit file that may be needed. Times and dates stay as text, since a
 // bad one only matters if it's used. That text is empty if the file has none.
+import system
 import xml
 import ./times_file
 
@@ -21,7 +22,7 @@ pub type Invalid =
 pub Invalid is Shown {
   fn text(self) -> LogLine {
     match self {
-      :malformed(error) => "the XML is malformed: {error}"
+      :malformed(error) => "the XML is malformed: {system.unquoted_line(error.text())}"
       :no_segments => "there are no segments"
       :repeated_attempt(id) => "two attempts have the id {id}"
       :repeated_time(section, id) => "section {section}: two times have the id {id}"

@@ -1,0 +1,63 @@
+// Turns whole attempts at a run, timed by a clock, into tries at each of its sections.
+import ./clock { FrameRate, Time, nearest_frame }
+import ./route { FinishTime, Frames, Section }
+
+pub data Attempt {
+  id: Text,
+  // The exact total at the end of each section, up to the last that has a time. A split that was
+  // skipped has none.
+  splits: List<Time?>,
+}
+
+// `times` has what was recorded for each section.
+pub fn running_totals(times: [Time?]) -> List<Time?> {
+  last = times.find_last_where(time => time is not none) else return []
+  var splits = List<Time?>(), total: Time = 0
+  for time in times[..last + 1] {
+    total += time else 0
+    splits.push(if time is none { none } else { total })
+  }
+
+  splits
+}
+
+// The total as a section began. It's none after a skipped split, or past the end of the attempt.
+fn Attempt.start(self, section: Size) -> Time? {
+  if section == 0 { 0 } else { try @splits.get(section - 1) }
+}
+
+// Rounding the totals, and not each time, keeps the errors from adding up over a run.
+fn Attempt.finish(self, section: Size, fps: FrameRate) -> i128? {
+  (start, end) = (try @start(section), try @start(section + 1))
+  frames = nearest_frame(end, fps) - nearest_frame(start, fps)
+  if frames >= 1 { frames } else { none }
+}
+
+pub data TooManyFrames { section: Text, attempt: Text }
+
+pub TooManyFrames is Shown {
+  fn text(self) -> LogLine {
+    "section {@section}, attempt {@attempt}: the times add up to more than {Int.max_value()} frames"
+  }
+}
+
+pub fn sections(names: [Text], attempts: [Attempt], fps: FrameRate) -> List<Section> {
+  var all = List<Section>(), total_frames: Frames = 0
+  for index, name in names {
+    var section = Section { name, finishes: [] }
+    for attempt in attempts {
+      frames = attempt.finish(index, fps) else continue
+      add_up(edit total_frames, frames, name, attempt)
+      section.finishes.push(FinishTime(frames))
+    }
+
+    all.push(section)
+  }
+
+  all
+}
+
+// As in a plain file, all the frames have to fit in an Int, so that no later sum can overflow.
+fn add_up(edit total: Frames, frames: i128, section: Str, attempt: Attempt) {
+  total = Frames.of(frames + total) else fail TooManyFrames { section, attempt: attempt.id }
+}

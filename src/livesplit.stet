@@ -1,0 +1,59 @@
+// Reads a route and its target from a LiveSplit file.
+import ./attempts { Attempt }
+import ./clock { FrameRate, Time }
+import ./route { Frames, Section }
+import ./splits_file { Run }
+
+pub data History { attempt_count: Size, sections: List<Section> }
+
+pub type Place = time(section: Text, attempt: Text) | personal_best(section: Text)
+pub type Invalid = bad_time(Place, written: Text) | no_target | bad_target(section: Text)
+
+pub Invalid is Shown {
+  fn text(self) -> LogLine {
+    match self {
+      :bad_time(place, written) => "{place.words()}: expected a time such as 00:01:30.5, of at most 29,000 years, but found {written}"
+      :no_target => "the last section has no Personal Best, so give a --target"
+      :bad_target(section) =>
+        "section {section}: the Personal Best is negative or too large, so give a --target"
+    }
+  }
+}
+
+fn Place.words(self) -> LogLine {
+  match self {
+    :time(section, attempt) => "section {section}, attempt {attempt}"
+    :personal_best(section) => "section {section}, Personal Best"
+  }
+}
+
+pub fn history(run: Run, fps: FrameRate) -> History {
+  var kept = List<Attempt>()
+  for entry in run.attempts { kept.push(read_attempt(run, entry)) }
+
+  names = run.segments.map(segment => segment.name)
+  History { attempt_count: kept.size, sections: attempts.sections(names, kept, fps) }
+}
+
+pub fn personal_best(run: Run, fps: FrameRate) -> Frames {
+  last = run.segments.last() else fail Invalid.no_target
+  time = read_time(last.personal_best, () => :personal_best(last.name)) else fail Invalid.no_target
+  Frames.of(clock.nearest_frame(time, fps)) else fail Invalid.bad_target(last.name)
+}
+
+fn read_attempt(run: Run, entry: splits_file.Attempt) -> Attempt {
+  var times = List<Time?>()
+  for segment in run.segments {
+    times.push(match segment.times.get(entry.id) {
+      some(written) => read_time(written, () => :time(segment.name, entry.id))
+      none => none
+    })
+  }
+
+  Attempt { id: entry.id, splits: attempts.running_totals(times) }
+}
+
+fn read_time(written: Str, place: fn() -> Place) -> Time? {
+  if written.is_empty() { return none }
+  clock.parse_span(written) else fail Invalid.bad_time(place(), written)
+}
