@@ -7,7 +7,11 @@ pub data Attempt {
   // The exact total at the end of each section, up to the last that has a time. A split that was
   // skipped has none.
   splits: List<Time?>,
+  stopped_at: Time? = none,  // what the timer showed, if it was reset and that's known
 }
+
+// A shorter stay in a section is a reset at the checkpoint before it.
+const shortest_try: Time = 5 * clock.second
 
 // `times` has what was recorded for each section.
 pub fn running_totals(times: [Time?]) -> List<Time?> {
@@ -33,6 +37,14 @@ fn Attempt.finish(self, section: Size, fps: FrameRate) -> i128? {
   if frames >= 1 { frames } else { none }
 }
 
+// How long the attempt lasted in this section, if it failed there.
+fn Attempt.failure(self, section: Size, fps: FrameRate) -> i128? {
+  if section != @splits.size { return none }
+  start = @start(section) else panic("the last split has a time")
+  stay = try @stopped_at - start
+  if stay >= shortest_try { nearest_frame(stay, fps) } else { none }
+}
+
 pub data TooManyFrames { section: Text, attempt: Text }
 
 pub TooManyFrames is Shown {
@@ -49,6 +61,14 @@ pub fn sections(names: [Text], attempts: [Attempt], fps: FrameRate) -> List<Sect
       frames = attempt.finish(index, fps) else continue
       add_up(edit total_frames, frames, name, attempt)
       section.finishes.push(FinishTime(frames))
+    }
+
+    slowest = section.finishes.max()
+    for attempt in attempts {
+      stay = attempt.failure(index, fps) else continue
+      frames = if slowest is some(cap) { min(stay, cap) } else { stay }  // Timers get left running.
+      add_up(edit total_frames, frames, name, attempt)
+      section.failures.push(Frames(frames))
     }
 
     all.push(section)

@@ -28,3 +28,27 @@ test "the frames have to fit in an Int" {
   expect finishes([most - 1, 1], 1000) == [[most - 1], [1]]
   expect finishes([most, 1], 1000) fails TooManyFrames { .. }
 }
+
+// The failures in three sections, where another attempt took 20 seconds over each of the first two.
+fn failures(times_in_ms: [Int?], stopped_at: Time?) -> List<List<Frames>> {
+  both = [attempt([20_000, 20_000]), Attempt { ..attempt(times_in_ms), stopped_at }]
+  sections(["A", "B", "C"], both, 10).map(section => section.failures)
+}
+
+test "a stay of 5 seconds is a failure, and one that only rounds to that isn't" {
+  expect failures([10_040], 15_040 * ms) == [[], [50], []]
+  expect failures([10_040], 15_040 * ms - 1) == [[], [], []]
+  expect failures([10_040], 0) == [[], [], []]
+  expect failures([10_040], none) == [[], [], []]
+}
+
+test "an attempt stopped in the section after its last time" {
+  expect failures([none, none, none], 7050 * ms) == [[71], [], []]
+  expect failures([none, 30_000, none], 37_000 * ms) == [[], [], [70]]
+  expect failures([none, none, 30_000], 37_000 * ms) == [[], [], []]
+}
+
+test "a failure is capped at the slowest finish, if there is one" {
+  expect failures([10_000], 900_000 * ms) == [[], [200], []]
+  expect failures([10_000, 10_000], 900_000 * ms) == [[], [], [8800]]
+}

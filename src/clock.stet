@@ -1,4 +1,5 @@
 // Exact clock times, and the frames that they round to.
+import time { Date, TimeOfDay }
 import ./route { Frames }
 
 pub type Rate = Decimal(6)
@@ -64,6 +65,20 @@ pub fn parse_span(text: Str) -> Time? {
   time = try parse_fields(rest, i128(day_count) * 24)
   if text.starts_with("-") { -time } else { time }
 }
+
+// Reads `MM/dd/yyyy HH:mm:ss`, and returns the time since 1970.
+pub fn parse_date(text: Str) -> Time? {
+  shape = text.bytes.map(byte => if byte.is_digit() { '0' } else { byte })
+  if shape != "00/00/0000 00:00:00".bytes { return none }
+
+  fields = text.split_in(separators).filter_map(field => field.to_int())
+  [month, day, year, hours, minutes, seconds] = fields else panic("the shape has six numbers")
+  date = try Date.of(year, month, day)
+  time_of_day = try TimeOfDay.of(hours, minutes, seconds)
+  second * date.at(time_of_day).seconds()
+}
+
+const separators = ascii_set("/ :")
 
 // Reads `m:ss` or `h:mm:ss`, and any decimals. `carried` is added to the first field.
 fn parse_fields(text: Str, carried: i128 = 0) -> Time? {

@@ -97,3 +97,26 @@ test "a time in a file has to be laid out exactly, and fit" {
   )
   expect parse_span(text) is none
 }
+
+test "a date has its month first, and counts leap days" {
+  expect parse_date("01/02/1970 03:04:05") == (86_400 + 3 * 3600 + 4 * 60 + 5) * second
+  expect parse_date("03/01/2028 00:00:00") == 1_835_481_600 * second
+  expect parse_date("02/29/2028 23:59:59") == 1_835_481_599 * second
+}
+
+test "a date has to be laid out exactly, and exist" {
+  text = each(
+    "31/12/2026 00:00:00",
+    "02/29/2027 00:00:00",
+    "00/01/2027 00:00:00",
+    "01/01/2027 24:00:00",
+    "01/01/2027 00:00:60",
+    "01/01/27 00:00:00",
+    "01/01/20270 00:00:00",
+    "01/01/2027",
+    "2027-01-01 00:00:00",
+    "01/01/2027 01:00:00 PM",
+    "+1/01/2027 00:00:00",
+  )
+  expect parse_date(text) is none
+}

@@ -6,13 +6,24 @@ import ./splits_file { Run }
 
 pub data History { attempt_count: Size, sections: List<Section> }
 
-pub type Place = time(section: Text, attempt: Text) | personal_best(section: Text)
-pub type Invalid = bad_time(Place, written: Text) | no_target | bad_target(section: Text)
+pub type Place =
+  | time(section: Text, attempt: Text)
+  | personal_best(section: Text)
+  | pause(attempt: Text)
+  | offset
+
+pub type Invalid =
+  | bad_time(Place, written: Text)
+  | bad_date(attempt: Text, written: Text)
+  | no_target
+  | bad_target(section: Text)
 
 pub Invalid is Shown {
   fn text(self) -> LogLine {
     match self {
       :bad_time(place, written) => "{place.words()}: expected a time such as 00:01:30.5, of at most 29,000 years, but found {written}"
+      :bad_date(attempt, written) =>
+        "attempt {attempt}: expected a date such as 12/31/2026 23:56:00, but found {written}"
       :no_target => "the last section has no Personal Best, so give a --target"
       :bad_target(section) =>
         "section {section}: the Personal Best is negative or too large, so give a --target"
@@ -24,6 +35,8 @@ fn Place.words(self) -> LogLine {
   match self {
     :time(section, attempt) => "section {section}, attempt {attempt}"
     :personal_best(section) => "section {section}, Personal Best"
+    :pause(attempt) => "attempt {attempt}, PauseTime"
+    :offset => "the run's Offset"
   }
 }
 
@@ -50,7 +63,22 @@ fn read_attempt(run: Run, entry: splits_file.Attempt) -> Attempt {
     })
   }
 
-  Attempt { id: entry.id, splits: attempts.running_totals(times) }
+  splits = attempts.running_totals(times)
+  is_finished = splits.size == run.segments.size
+  Attempt {
+    id: entry.id,
+    splits,
+    stopped_at: if is_finished { none } else { timer_at_end(run, entry) },
+  }
+}
+
+fn timer_at_end(run: Run, entry: splits_file.Attempt) -> Time? {
+  if entry.started.is_empty() or entry.ended.is_empty() { return none }
+  started = clock.parse_date(entry.started) else fail Invalid.bad_date(entry.id, entry.started)
+  ended = clock.parse_date(entry.ended) else fail Invalid.bad_date(entry.id, entry.ended)
+  offset = read_time(run.offset, () => :offset) else 0
+  pause = read_time(entry.pause, () => :pause(entry.id)) else 0
+  ended - started + offset - pause
 }
 
 fn read_time(written: Str, place: fn() -> Place) -> Time? {

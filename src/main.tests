@@ -195,6 +195,8 @@ test "names are refused just when the advice couldn't tell them apart" with scen
   })
 }
 
+const whole_file: Str = embed "samples/whole_file.lss"
+const resets: Str = embed "samples/resets.lss"
 const skips: Str = embed "samples/skips.lss"
 const one_run: Str = embed "samples/one_run.lss"
 const no_best: Str = embed "samples/no_best.lss"
@@ -203,6 +205,49 @@ const bad_time: Str = embed "samples/bad_time.lss"
 fn run_livesplit(file: Str, options: Str) -> CommandResult {
   write_file("run.lss", file)
   run_command("run.lss --livesplit {options}")
+}
+
+test "a file is read as LiveSplit writes it" with scenarios {
+  stdout = """
+    Attempts: 7. Finishes: 16. Failures: 2. Target: 25800 (7:10.000).
+
+    Continue if the run's total frames are at or under the cutoff. Otherwise reset.
+
+    Checkpoint          Cutoff     Timer  Behind best
+    1. Forest             5669  1:34.483         +269
+    2. Mines & Tower     14999  4:09.983         +599
+    3. Dragon (finish)   25799  7:09.983         +599
+
+    Expected play: 0.74 hours (160507.1 frames), over 9.5 attempts.
+    Practice: 3. Dragon. If 1 try in 10 there became your best time,
+    expected play would fall to 0.57 hours (122403.8 frames).
+
+    """
+
+  with_tool(() => {
+    expect run_livesplit("\u{feff}{whole_file}", "--restart 0:15") == CommandResult { stdout }
+  })
+}
+
+test "a stay allows for the offset, pauses and timers left running" with scenarios {
+  stdout = """
+    Attempts: 11. Finishes: 11. Failures: 4. Target: 2880 (0:48.000).
+
+    Continue if the run's total frames are at or under the cutoff. Otherwise reset.
+
+    Checkpoint        Cutoff     Timer  Behind best
+    1. Cave             1319  0:21.983         +179
+    2. Boss (finish)    2879  0:47.983         +179
+
+    Expected play: 0.08 hours (17597.5 frames), over 8.3 attempts.
+    Practice: 2. Boss. If 1 try in 10 there became your best time,
+    expected play would fall to 0.06 hours (12637.1 frames).
+
+    """
+
+  with_tool(() => {
+    expect run_livesplit(resets, "--restart 0:03") == CommandResult { stdout }
+  })
 }
 
 test "a LiveSplit file may have skipped splits, stray times and any names" with scenarios {
@@ -257,6 +302,7 @@ test "the Personal Best is only needed if there's no --target" with scenarios {
 }
 
 const expected_time = "expected a time such as 00:01:30.5, of at most 29,000 years, but found"
+const expected_date = "expected a date such as 12/31/2026 23:56:00, but found"
 
 test "a bad LiveSplit file is refused, with the place that's at fault" with scenarios {
   (file, message) = each<(Text, Text)>(
@@ -268,6 +314,10 @@ test "a bad LiveSplit file is refused, with the place that's at fault" with scen
     ),
     (bad_time.replace(`Attempt id="2"`, `Attempt id="1"`), "two attempts have the id 1"),
     (bad_time.replace(`Time id="2"`, `Time id="1"`), `section "1. Cave": two times have the id 1`),
+    (resets.replace("-00:00:02", "2"), "the run's Offset: {expected_time} 2"),
+    (resets.replace("00:05:00<", "5<"), "attempt 5, PauseTime: {expected_time} 5"),
+    (resets.replace("12/31/2026 23:58:40", "later"), "attempt 3: {expected_date} later"),
+    (resets.replace("12/31/2026 23:58:55", "soon"), "attempt 4: {expected_date} soon"),
     ("<Run />", "there are no segments"),
     ("<Run>", "the XML is malformed: the document ends too soon, on line 1, column 6"),
   )
@@ -283,5 +333,28 @@ test "times are refused if their frames don't fit" with scenarios {
     expect run_livesplit(file, "--restart 0 --fps 9000000000000") == refusal(
       `section "3. C", attempt 1: ` + "the times add up to more than {Int.max_value()} frames"
     )
+  })
+}
+
+test "a time or date that isn't needed may be anything" with scenarios {
+  (file, before, after) = each<(Str, Str, Str)>(
+    (resets, "12/31/2026 23:56:52", "a finished attempt's date"),
+    (resets, "00:00:50", "an attempt's own time"),
+    (
+      resets,
+      `<Attempt id="8" />`,
+      `<Attempt id="8" started="x"><PauseTime>x</PauseTime></Attempt>`,
+    ),
+    (resets, `<Attempt id="8" />`, `<Attempt id="8" started="" ended="01/02/2027 12:12:50" />`),
+    (one_run, "<Offset>00:00:00", "<Offset>nothing was reset"),
+    (one_run, "00:00:20.0140000", "an earlier section's Personal Best"),
+    (skips, "00:00:04", "no attempt's time"),
+    (whole_file, "00:01:23.7000000", "game time"),
+  )
+
+  with_tool(() => {
+    expect file.contains(before)
+    expect run_livesplit(file.replace(before, after), "--restart 0")
+      == run_livesplit(file, "--restart 0")
   })
 }
