@@ -40,9 +40,12 @@ fn Place.words(self) -> LogLine {
   }
 }
 
-pub fn history(run: Run, fps: FrameRate) -> History {
+// Keeps only the last `most` attempts, if that's given.
+pub fn history(run: Run, most: Int?, fps: FrameRate) -> History {
   var kept = List<Attempt>()
-  for entry in run.attempts { kept.push(read_attempt(run, entry)) }
+  for entry in run.attempts.last_items(most else run.attempts.size) {
+    kept.push(read_attempt(run, entry))
+  }
 
   names = run.segments.map(segment => segment.name)
   History { attempt_count: kept.size, sections: attempts.sections(names, kept, fps) }

@@ -15,15 +15,23 @@ data Options {
   // a line for each section, such as `Forest: 1200 1260 x400`, where x marks a failure
   times: cli.FileOrDash,
   livesplit: Bool,      // read TIMES as a LiveSplit file, whose Personal Best is the default target
+  last: AttemptCount?,  // keep only the last N attempts in a LiveSplit file
   target: Length?,      // the time to beat, in frames or as m:ss or h:mm:ss
   restart: Length,      // the delay from giving up one attempt to starting the next
   fps: FrameRate = 60,  // frames per second, to convert clock times
-} where livesplit or target is not none, "--target is needed"
+}
+  where livesplit or target is not none, "--target is needed",
+    livesplit or last is none, "--last needs --livesplit"
 
+type AttemptCount = Int where it >= 1, "has to be at least 1"
 type Length = clock.Given where not (it is :frames(frames) and frames < 0), "can't be negative"
 
 Options is cli.Cli {
-  times as "TIMES", target as "--target TIME", restart as "--restart TIME", fps as "--fps RATE"
+  times as "TIMES",
+  last as "--last N",
+  target as "--target TIME",
+  restart as "--restart TIME",
+  fps as "--fps RATE"
 }
 
 const exit_unbeatable = 1
@@ -47,7 +55,7 @@ fn read_input(options: Options) -> Input {
   }
 
   run = splits_file.parse(text)
-  history = livesplit.history(run, fps)
+  history = livesplit.history(run, options.last, fps)
   target = given_target else livesplit.personal_best(run, fps)
   summary = report.summary(history.attempt_count, history.sections, target, fps)
   Input { sections: history.sections, goal: Goal { target, restart_delay }, summary }

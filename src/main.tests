@@ -91,6 +91,9 @@ test "a bad option is refused by its name" with scenarios {
     ("--target 120.5 --restart 0", "--target"),
     ("--target 121 --restart -1", "--restart"),
     ("--target 121 --restart 0 --fps 0", "--fps"),
+    ("--target 121 --restart 0 --last 1", "--last"),
+    ("--livesplit --restart 0 --last 0", "--last"),
+    ("--livesplit --restart 0 --last -1", "--last"),
     ("--target 1:60 --restart 0", "--target"),
     ("--target 121 --restart 0:5", "--restart"),
     ("--target 1000:00:00 --restart 0 --fps 9000000000000", "--target"),
@@ -197,6 +200,7 @@ test "names are refused just when the advice couldn't tell them apart" with scen
 
 const whole_file: Str = embed "samples/whole_file.lss"
 const resets: Str = embed "samples/resets.lss"
+const slump: Str = embed "samples/slump.lss"
 const skips: Str = embed "samples/skips.lss"
 const one_run: Str = embed "samples/one_run.lss"
 const no_best: Str = embed "samples/no_best.lss"
@@ -356,5 +360,31 @@ test "a time or date that isn't needed may be anything" with scenarios {
     expect file.contains(before)
     expect run_livesplit(file.replace(before, after), "--restart 0")
       == run_livesplit(file, "--restart 0")
+  })
+}
+
+test "--last drops the earlier attempts, but not the Personal Best" with scenarios {
+  expected = CommandResult {
+    exit_code: 1,
+    stdout: "Attempts: 2. Finishes: 3. Failures: 1. Target: 2700 (1:30.000).\n\n"
+      + unbeatable("2700: 3. Boss has never been finished").stdout,
+  }
+
+  with_tool(() => {
+    options = "--restart 0:10 --fps 30 --last 2"
+    expect run_livesplit(slump, options) == expected
+    expect run_livesplit(slump.replace("00:00:42", "dropped"), options) == expected
+    expect run_livesplit(slump.replace(`Attempt id="2"`, `Attempt id="1"`), options)
+      == refusal("two attempts have the id 1")
+  })
+}
+
+test "--last goes by the file's order, and keeps all if there are fewer" with scenarios {
+  with_tool(() => {
+    renumbered = slump.replace(`id="1"`, `id="9"`)
+    expect run_livesplit(renumbered, "--restart 0 --last 3")
+      == run_livesplit(slump, "--restart 0 --last 3")
+    expect run_livesplit(slump, "--restart 0 --last {each(4, 5, Int.max_value())}")
+      == run_livesplit(slump, "--restart 0")
   })
 }
