@@ -1,5 +1,7 @@
 // Turns whole attempts at a run, timed by a clock, into tries at each of its sections.
-import ./clock { FrameRate, Time, nearest_frame }
+part proofs/attempts
+
+import ./clock { FrameRate, Time, nearest_frame, rounded }
 import ./route { FinishTime, Frames, Section }
 
 pub data Attempt {
@@ -15,9 +17,14 @@ const shortest_try: Time = 5 * clock.second
 
 // `times` has what was recorded for each section.
 pub fn running_totals(times: [Time?]) -> List<Time?> {
+  claim are_totals_of(result, times)
+
   last = times.find_last_where(time => time is not none) else return []
   var splits = List<Time?>(), total: Time = 0
-  for time in times[..last + 1] {
+  for i, time in times[..last + 1] {
+    invariant total == total_of(times[..i]) and splits.size == i
+    invariant every j in 0..i { is_split(splits[j], times, j) }
+
     total += time else 0
     splits.push(if time is none { none } else { total })
   }
@@ -32,6 +39,8 @@ fn Attempt.start(self, section: Size) -> Time? {
 
 // Rounding the totals, and not each time, keeps the errors from adding up over a run.
 fn Attempt.finish(self, section: Size, fps: FrameRate) -> i128? {
+  claim @finishes_in(section, fps) == if result is some(frames) { [frames] } else { [] }
+
   (start, end) = (try @start(section), try @start(section + 1))
   frames = nearest_frame(end, fps) - nearest_frame(start, fps)
   if frames >= 1 { frames } else { none }
@@ -39,6 +48,8 @@ fn Attempt.finish(self, section: Size, fps: FrameRate) -> i128? {
 
 // How long the attempt lasted in this section, if it failed there.
 fn Attempt.failure(self, section: Size, fps: FrameRate) -> i128? {
+  claim @stays_in(section, fps) == if result is some(frames) { [frames] } else { [] }
+
   if section != @splits.size { return none }
   start = @start(section) else panic("the last split has a time")
   stay = try @stopped_at - start
@@ -54,27 +65,55 @@ pub TooManyFrames is Shown {
 }
 
 pub fn sections(names: [Text], attempts: [Attempt], fps: FrameRate) -> List<Section> {
+  claim if succeeds {
+    result.map(section => section.name) == names and are_tries_of(result, attempts, fps)
+  }
+
   var all = List<Section>(), total_frames: Frames = 0
   for index, name in names {
-    var section = Section { name, finishes: [] }
-    for attempt in attempts {
-      frames = attempt.finish(index, fps) else continue
-      add_up(edit total_frames, frames, name, attempt)
-      section.finishes.push(FinishTime(frames))
+    invariant all.size == index and every i, section in all {
+      section.name == names[i] and has_tries_of(section, i, attempts, fps)
     }
 
-    slowest = section.finishes.max()
-    for attempt in attempts {
-      stay = attempt.failure(index, fps) else continue
-      frames = if slowest is some(cap) { min(stay, cap) } else { stay }  // Timers get left running.
-      add_up(edit total_frames, frames, name, attempt)
-      section.failures.push(Frames(frames))
-    }
-
-    all.push(section)
+    all.push(count_tries(name, index, attempts, fps, edit total_frames))
   }
 
   all
+}
+
+fn count_tries(
+  name: Str,
+  index: Size,
+  attempts: [Attempt],
+  fps: FrameRate,
+  edit total_frames: Frames,
+) -> Section {
+  claim if succeeds {
+    result.name == name and has_tries_of(result, index, attempts, fps)
+  }
+
+  var finishes = List<FinishTime>(), failures = List<Frames>()
+  for done, attempt in attempts {
+    invariant finishes == attempts[..done].flat_map(each => each.finishes_in(index, fps))
+
+    frames = attempt.finish(index, fps) else continue
+    add_up(edit total_frames, frames, name, attempt)
+    finishes.push(FinishTime(frames))
+  }
+
+  slowest = finishes.max()
+  for done, attempt in attempts {
+    invariant failures == attempts[..done]
+      .flat_map(each => each.stays_in(index, fps))
+      .map(stay => capped(stay, finishes))
+
+    stay = attempt.failure(index, fps) else continue
+    frames = if slowest is some(cap) { min(stay, cap) } else { stay }  // Timers get left running.
+    add_up(edit total_frames, frames, name, attempt)
+    failures.push(Frames(frames))
+  }
+
+  Section { name, finishes, failures }
 }
 
 // As in a plain file, all the frames have to fit in an Int, so that no later sum can overflow.

@@ -14,10 +14,23 @@ const places = 18
 // LiveSplit counts tenths of a microsecond in an Int. Millions of its longest times fit in a Time.
 const longest: Time = i128(Int.max_value()) * (second / 10_000_000)
 
-// Returns the nearest frame, with halves going up even if the time is negative.
+// The nearest frame, with halves going up even if the time is negative.
+pub spec fn rounded(time: Int, fps: FrameRate) -> Int {
+  opaque
+
+  claim (2 * result - 1) * frame_parts <= 2 * time * fps.units < (2 * result + 1) * frame_parts
+
+  (top, bottom) = (2 * time * fps.units + frame_parts, 2 * frame_parts)
+  if top % bottom < 0 { top / bottom - 1 } else { top / bottom }
+}
+
+// A Time multiplied by a rate's units, which are millionths, has this many for each frame.
+const frame_parts: i128 = second * 1_000_000
+
 pub fn nearest_frame(time: Time, fps: FrameRate) -> i128 {
-  one: Rate = 1
-  halves = time.mul_div(i128(fps.units) * 2, second * one.units, :floor)
+  claim result == rounded(time, fps)
+
+  halves = time.mul_div(i128(fps.units) * 2, frame_parts, :floor)
     else panic("a second has fewer half frames than it has parts")
   (halves + 1).floor_div(2)
 }

@@ -1,0 +1,114 @@
+// What's counted from an attempt, and the rules that follow from that.
+part of attempts
+
+spec fn total_of(times: [Time?]) -> Int { times.sum(time => time else 0) }
+
+spec fn is_split(split: Time?, times: [Time?], section: Int) -> Bool {
+  0 <= section < times.size and match split {
+    some(total) => times[section] is not none and total == total_of(times[..section + 1])
+    none => times[section] is none
+  }
+}
+
+// Whether `splits` has the exact total wherever there's a time, and ends at the last time.
+spec fn are_totals_of(splits: [Time?], times: [Time?]) -> Bool {
+  splits.size <= times.size
+    and (splits.size == 0 or times[splits.size - 1] is not none)
+    and (every i in 0..splits.size { is_split(splits[i], times, i) })
+    and every i in splits.size..times.size { times[i] is none }
+}
+
+spec fn Attempt.total_before(self, section: Int) -> Time? {
+  if section == 0 { 0 } else if 0 < section <= @splits.size { @splits[section - 1] } else { none }
+}
+
+// The attempt's finish in a section, if it has one.
+spec fn Attempt.finishes_in(self, section: Int, fps: FrameRate) -> [Int] {
+  if not 0 <= section < @splits.size { return [] }
+  end = @splits[section] else return []
+  start = @total_before(section) else return []
+  frames = rounded(end, fps) - rounded(start, fps)
+  if frames < 1 { [] } else { [frames] }
+}
+
+// Its failure there, if it has one, before that's capped.
+spec fn Attempt.stays_in(self, section: Int, fps: FrameRate) -> [Int] {
+  if section != @splits.size { return [] }
+  end = @stopped_at else return []
+  start = @total_before(section) else return []
+  if end - start < 5 * clock.second { [] } else { [rounded(end - start, fps)] }
+}
+
+spec fn capped(stay: Int, finishes: [FinishTime]) -> Int {
+  if finishes.max() is some(slowest) and slowest < stay { slowest } else { stay }
+}
+
+spec fn has_tries_of(section: Section, index: Int, attempts: [Attempt], fps: FrameRate) -> Bool {
+  section.finishes == attempts.flat_map(attempt => attempt.finishes_in(index, fps))
+    and section.failures == attempts
+      .flat_map(attempt => attempt.stays_in(index, fps))
+      .map(stay => capped(stay, section.finishes))
+}
+
+spec fn are_tries_of(sections: [Section], attempts: [Attempt], fps: FrameRate) -> Bool {
+  every index, section in sections { has_tries_of(section, index, attempts, fps) }
+}
+
+// An attempt's finishes, if all are counted, add up to its own rounded time.
+pub proof fn finishes_add_up(attempt: Attempt, times: [Time?], fps: FrameRate, finishes: [Int]) {
+  require are_totals_of(attempt.splits, times), finishes.size == times.size
+  require every i, frames in finishes { attempt.finishes_in(i, fps) == [frames] }
+  claim finishes.sum() == rounded(total_of(times), fps)
+
+  add_up_so_far(attempt, times, fps, finishes, times.size)
+}
+
+proof fn add_up_so_far(
+  attempt: Attempt,
+  times: [Time?],
+  fps: FrameRate,
+  finishes: [Int],
+  count: Int,
+) {
+  require are_totals_of(attempt.splits, times), 0 <= count <= finishes.size == times.size
+  require every i, frames in finishes { attempt.finishes_in(i, fps) == [frames] }
+  claim finishes[..count].sum() == rounded(total_of(times[..count]), fps)
+
+  if count > 0 { add_up_so_far(attempt, times, fps, finishes, count - 1) }
+}
+
+// With only one attempt to draw on, no run beats that attempt's time, at any frame rate.
+pub proof fn repeating_never_wins(
+  attempt: Attempt,
+  times: [Time?],
+  fps: FrameRate,
+  sections: [Section],
+) {
+  require are_totals_of(attempt.splits, times), sections.size == times.size
+  require are_tries_of(sections, [attempt], fps)
+  claim route.is_unbeatable(sections, rounded(total_of(times), fps))
+
+  prove every run: List<FinishTime> {
+    if route.is_possible_run(sections, run) { run.sum() == rounded(total_of(times), fps) }
+  } by {
+    if route.is_possible_run(sections, run) { finishes_add_up(attempt, times, fps, run) }
+  }
+}
+
+// Time that spans a skipped split is never a finish. Each finish is within a frame of the time that
+// was recorded for its own section, and the split before that section wasn't skipped.
+pub proof fn skips_are_left_out(attempt: Attempt, times: [Time?], fps: FrameRate, section: Int) {
+  require are_totals_of(attempt.splits, times), 0 <= section < times.size
+  claim every frames in attempt.finishes_in(section, fps) {
+    (section == 0 or times[section - 1] is not none)
+      and times[section] is some(time)
+      and rounded(time, fps) - 1 <= frames <= rounded(time, fps) + 1
+  }
+}
+
+// An attempt that's reset within 5 seconds of its last time fails no section.
+pub proof fn resetting_is_no_failure(attempt: Attempt, times: [Time?], fps: FrameRate) {
+  require are_totals_of(attempt.splits, times)
+  require attempt.stopped_at is not some(end) or end < total_of(times) + 5 * clock.second
+  claim every section: Int { attempt.stays_in(section, fps).size == 0 }
+}
