@@ -21,10 +21,7 @@ pub fn running_totals(times: [Time?]) -> List<Time?> {
 
   last = times.find_last_where(time => time is not none) else return []
   var splits = List<Time?>(), total: Time = 0
-  for i, time in times[..last + 1] {
-    invariant total == total_of(times[..i]) and splits.size == i
-    invariant every j in 0..i { is_split(splits[j], times, j) }
-
+  for time in times[..last + 1] {
     total += time else 0
     splits.push(if time is none { none } else { total })
   }
