@@ -13,7 +13,7 @@ Give each section a line, in the order of the run, as examples/castle.txt does:
     Tower: 7200 7260 7380 7740 x3300 x6000
     Dragon: 10800 10860 11040 11160 11400 x9000
 
-A line that starts with `#` is skipped, so don't start a name with one. The target and the delay for restarting are in whole frames too:
+A line that starts with `#` is skipped, so don't start a name with one. The target and the delay for restarting are in whole frames too, or clock times such as `9:10` or `1:02:03.5`, which are rounded to the nearest frame:
 
     $ tmp/when-to-reset examples/castle.txt --target 33000 --restart 900
     Continue if the run's total frames are at or under the cutoff. Otherwise reset.
@@ -28,12 +28,36 @@ A line that starts with `#` is skipped, so don't start a name with one. The targ
     Practice: Tower. If 1 try in 10 there became your best time,
     expected play would fall to 0.76 hours (163933.5 frames).
 
-`--fps 59.94` sets the rate for timers and hours, which is otherwise 60, and `-` reads the times from standard input. The exit code is 0 for advice, 1 for a target that the recorded sections can't beat, 2 for bad input and 3 for lost output.
+`--fps 59.94` sets the rate for clock times and hours, which is otherwise 60, and `-` reads the times from standard input. The exit code is 0 for advice, 1 for a target that the recorded sections can't beat, 2 for bad input and 3 for lost output.
 
 A route of 30 sections with 200 times each takes about 3 seconds, and one of 50 with 500 each about 25. Time and memory grow with the frames between your sum of best and the target. NOTES.md says what the advice assumes, and src/planner.stet explains the method.
 
+## Reading a LiveSplit file
+With `--livesplit`, the times come from the attempts in your splits file, by real time. The target is your Personal Best, unless you give `--target`. If you've improved, `--last 200` keeps only your last 200 attempts.
+
+    $ tmp/when-to-reset examples/castle.lss --livesplit --restart 0:15
+    Attempts: 4. Finishes: 6. Failures: 1. Target: 14580 (4:03.000).
+
+    Continue if the run's total frames are at or under the cutoff. Otherwise reset.
+
+    Checkpoint         Cutoff     Timer  Behind best
+    1. Forest            5579  1:32.983         +149
+    2. Mines (finish)   14579  4:02.983         +149
+
+    Expected play: 0.46 hours (98520.0 frames), over 12.0 attempts.
+    Practice: 1. Forest. If 1 try in 10 there became your best time,
+    expected play would fall to 0.37 hours (79966.2 frames).
+
+Time that spans a skipped split is no section's finish. An attempt that ended under 5 seconds into a section was reset at the checkpoint, and is no try at that section. A longer stay is a failure, capped at your slowest finish there, in case the timer was left running.
+
+**The file can't tell dying from giving up.** So if you play on for 5 seconds or more before you reset, that section looks more dangerous than it is. The one failure above is attempt 4, which was given up 30 seconds into Mines because Forest had been slow. Had it been reset after 2 seconds, there would be no failure, and the expected play would be 0.33 hours:
+
+    $ sed 's/20:14:08/20:13:40/' examples/castle.lss | tmp/when-to-reset - --livesplit --restart 0:15
+
+A file of 5,000 attempts and 30 sections takes about a tenth of a second longer than its times do in a plain file.
+
 ## What's proved
-The proofs start from the sections as they were read, and stop at the numbers that are handed over to be printed. They don't rule out a panic. src/strategies.stet defines a way of resetting and its expected play.
+The proofs of the advice start from the sections as they were read, and stop at the numbers that are handed over to be printed. They don't rule out a panic. src/strategies.stet defines a way of resetting and its expected play.
 
 These hold whatever Go answers:
 - A target is called unbeatable exactly when no choice of recorded times is under it. A tie isn't enough. The reason that's given is true: it's your sum of best, or a section that you never finished.
@@ -44,7 +68,13 @@ These hold if Go's curves and distributions have the values that src/curves.stet
 - At every checkpoint and every time, you're told to continue exactly when that's at least as good as resetting. So if you're told to continue at some time, you are at any faster one, and rounding plays no part.
 - No way of resetting at checkpoints has less expected play, even one that looks at each section's time and not just the total.
 - The expected play and the chance of a win are exactly those of the printed cutoffs. That chance is above 0, with or without practice, so it's safe to divide by.
-- While you keep the printed cutoffs, no section would repay practice more than the one that's named. Its figure is exact, and is less than your expected play. None is named only if none would save time. With new cutoffs another section may do better, as NOTES.md explains.
+- While you keep the printed cutoffs, no section would repay practice more than the one that's named. Its figure is exact, and is less than your expected play. None is named only if none would save time. With new cutoffs another section may do better.
+
+The proofs about a LiveSplit file start from each attempt's exact times, and what its timer showed when it was reset. Finding those in the file is only tested, and so is which files are refused. For one that's accepted:
+- Each section has exactly the finishes and capped failures that src/proofs/attempts.stet defines, and rounding takes the nearest frame, halves up.
+- An attempt's finishes, if all are counted, add up to its own rounded time. So repeating them never beats that time, at any frame rate. The Personal Best is taken from the file, and isn't checked against its attempt.
+- There's no finish in a section whose split was skipped, or in the one after it. Each finish is within a frame of its own section's rounded time.
+- An attempt that's reset less than 5 seconds after its last time fails no section.
 
 ## What's checked as it runs
 A check that fails stops the program with exit code 101, before any advice is printed.
@@ -55,7 +85,8 @@ A check that fails stops the program with exit code 101, before any advice is pr
 ## What's only tested
 - Go's curves and distributions, against plain versions of the definitions that the proofs use, and that calls to Go return.
 - Reading the times and the options, and the exit codes.
-- Printing the advice, which includes the Timer and Behind best columns, the hours, the number of attempts and all rounding.
+- Reading a LiveSplit file's XML, times, dates and Personal Best, keeping the last attempts, and working out what the timer showed at a reset. test/livesplit.py compares 300 drawn files with a separate exact model, and times one of 5,000 attempts.
+- Printing the advice, which includes the Timer and Behind best columns, the hours, the number of attempts, the rounding of each, and the line of counts for a LiveSplit file.
 - That of sections where practice helps equally, the earliest is named.
 - That running time keeps in step with the number of tries and their spread (test/growth.py). It grows faster with the number of sections.
 

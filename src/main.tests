@@ -388,3 +388,17 @@ test "--last goes by the file's order, and keeps all if there are fewer" with sc
       == run_livesplit(slump, "--restart 0")
   })
 }
+
+const readme: Str = embed "../README.md"
+const castle: Str = embed "../examples/castle.lss"
+
+test "README's example of giving up runs as it says" with scenarios {
+  with_tool(() => {
+    printed = run_livesplit(castle, "--restart 0:15").stdout
+    shown = readme.replace("\n    ", "\n")
+    expect shown.contains("examples/castle.lss --livesplit --restart 0:15\n{printed}\n")
+
+    sooner = run_livesplit(castle.replace("20:14:08", "20:13:40"), "--restart 0:15").stdout
+    expect sooner.contains("Failures: 0.") and sooner.contains("Expected play: 0.33 hours")
+  })
+}
