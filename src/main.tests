@@ -323,7 +323,7 @@ test "a bad LiveSplit file is refused, with the place that's at fault" with scen
     (resets.replace("12/31/2026 23:58:40", "later"), "attempt 3: {expected_date} later"),
     (resets.replace("12/31/2026 23:58:55", "soon"), "attempt 4: {expected_date} soon"),
     ("<Run />", "there are no segments"),
-    ("<Run>", "the XML is malformed: the document ends too soon, on line 1, column 6"),
+    ("<Run>", "the XML is malformed: the file ends before </Run>, on line 1, column 6"),
   )
 
   with_tool(() => {

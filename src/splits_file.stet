@@ -1,8 +1,9 @@
 // Picks out the parts of a LiveSplit file that may be needed. Times and dates stay as text, since a
 // bad one only matters if it's used. That text is empty if the file has none.
+import scan
 import system
-import xml
 import ./times_file
+import ./xml_reader { Reader }
 
 pub data Run { offset: Text = "", attempts: List<Attempt> = [], segments: List<Segment> = [] }
 pub data Attempt { id: Text, started: Text, ended: Text, pause: Text }
@@ -14,7 +15,7 @@ pub data Segment {
 }
 
 pub type Invalid =
-  | malformed(xml.ParseError)
+  | malformed(scan.ParseError)
   | no_segments
   | repeated_attempt(id: Text)
   | repeated_time(section: Text, id: Text)
@@ -30,12 +31,8 @@ pub Invalid is Shown {
   }
 }
 
-// An autosplitter's settings can have any shape, and nothing here recurses.
-const no_limits = xml.Limits { max_depth: Int.max_value(), max_attributes: Int.max_value() }
-
 pub fn parse(text: Str) -> Run {
-  var reader = xml.new_reader(text, no_limits)
-  run = read_document(edit reader) catch xml.ParseError(error) { fail Invalid.malformed(error) }
+  run = read_document(text) catch scan.ParseError(error) { fail Invalid.malformed(error) }
   if run.segments.is_empty() { fail Invalid.no_segments }
 
   var ids = Set<Text>()
@@ -48,11 +45,11 @@ pub fn parse(text: Str) -> Run {
   run
 }
 
-fn read_document(edit reader: xml.Reader) -> Run {
-  var run = Run {}
+fn read_document(text: Str) -> Run {
+  var reader = Reader(text), run = Run {}
   while next_child(edit reader, 0, "Run") {
     while reader.next_child(1) {
-      match reader.qualified_name {
+      match reader.name() {
         "Offset" => run.offset = trimmed_text(edit reader)
         "AttemptHistory" => while next_child(edit reader, 2, "Attempt") {
           run.attempts.push(read_attempt(edit reader))
@@ -68,7 +65,7 @@ fn read_document(edit reader: xml.Reader) -> Run {
   run
 }
 
-fn read_attempt(edit reader: xml.Reader) -> Attempt {
+fn read_attempt(edit reader: Reader) -> Attempt {
   Attempt {
     id: attribute(reader, "id"),
     started: attribute(reader, "started"),
@@ -77,12 +74,12 @@ fn read_attempt(edit reader: xml.Reader) -> Attempt {
   }
 }
 
-fn read_segment(edit reader: xml.Reader, position: Int) -> Segment {
+fn read_segment(edit reader: Reader, position: Int) -> Segment {
   var name = "", personal_best = "", times = Map<Text, Text>()
   var repeated_id: Text? = none  // It's reported at the end, since the name may come last.
   depth = reader.depth()
   while reader.next_child(depth) {
-    match reader.qualified_name {
+    match reader.name() {
       "Name" => name = reader.inner_text()
       "SplitTimes" => while next_child(edit reader, depth + 1, "SplitTime") {
         if attribute(reader, "name") == "Personal Best" {
@@ -106,21 +103,21 @@ fn read_segment(edit reader: xml.Reader, position: Int) -> Segment {
 
 // Moves to the next child with this name, of the element that's open at `depth`. If there's none,
 // it moves past that element's end, and returns false.
-fn next_child(edit reader: xml.Reader, depth: Int, name: Str) -> Bool {
+fn next_child(edit reader: Reader, depth: Size, name: Str) -> Bool {
   while reader.next_child(depth) {
-    if reader.qualified_name == name { return true }
+    if reader.name() == name { return true }
   }
 
   false
 }
 
-fn child_text(edit reader: xml.Reader, name: Str) -> Text {
+fn child_text(edit reader: Reader, name: Str) -> Text {
   var text = ""
   depth = reader.depth()
   while next_child(edit reader, depth, name) { text = trimmed_text(edit reader) }
   text
 }
 
-fn trimmed_text(edit reader: xml.Reader) -> Text { reader.inner_text().trim() }
+fn trimmed_text(edit reader: Reader) -> Text { reader.inner_text().trim() }
 
-fn attribute(reader: xml.Reader, name: Str) -> Text { (reader.attribute(name) else "").trim() }
+fn attribute(reader: Reader, name: Str) -> Text { (reader.attribute(name) else "").trim() }
