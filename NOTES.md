@@ -37,6 +37,7 @@ The LiveSplit ticket leaves these open. Each has the answer that the program use
 - A clock time is rounded to the nearest frame, halves up, even below 0. In `--target` and `--restart`, it's `m:ss` or `h:mm:ss` with up to seven decimals, and a bare whole number is frames.
 
 ### LiveSplit files
+- The file is read as UTF-8, whatever it declares. A DOCTYPE is skipped, so using an entity that it declares counts as malformed.
 - Each segment is a section, named by its position and its name. Only `RealTime` is used.
 - A time counts only if its id is that of a kept attempt: one of the file's last N with `--last N`, and otherwise any. Ids are compared as they're written. An attempt with no id has no times.
 - A finish is the difference between an attempt's rounded running totals. It isn't counted after a skipped split, or if it's under 1 frame. A section with no finish is reported as never finished.

@@ -54,7 +54,7 @@ Time that spans a skipped split is no section's finish. An attempt that ended un
 
     $ sed 's/20:14:08/20:13:40/' examples/castle.lss | tmp/when-to-reset - --livesplit --restart 0:15
 
-A file of 5,000 attempts and 30 sections takes about a tenth of a second longer than its times do in a plain file.
+A file of 5,000 attempts and 30 sections takes about 0.2 seconds longer than its times do in a plain file.
 
 ## What's proved
 The proofs of the advice start from the sections as they were read, and stop at the numbers that are handed over to be printed. They don't rule out a panic. src/strategies.stet defines a way of resetting and its expected play.
@@ -85,7 +85,7 @@ A check that fails stops the program with exit code 101, before any advice is pr
 ## What's only tested
 - Go's curves and distributions, against plain versions of the definitions that the proofs use, and that calls to Go return.
 - Reading the times and the options, and the exit codes.
-- Reading a LiveSplit file's XML, times, dates and Personal Best, keeping the last attempts, and working out what the timer showed at a reset. test/livesplit.py compares 300 drawn files with a separate exact model, and times one of 5,000 attempts.
+- Reading a LiveSplit file's XML, times, dates and Personal Best, keeping the last attempts, and working out what the timer showed at a reset. test/livesplit.py compares 300 drawn files with a separate exact model, and times one of 5,000 attempts. test/malformed_xml.py checks 1,000 damaged ones against Python's XML parser.
 - Printing the advice, which includes the Timer and Behind best columns, the hours, the number of attempts, the rounding of each, and the line of counts for a LiveSplit file.
 - That of sections where practice helps equally, the earliest is named.
 - That running time keeps in step with the number of tries and their spread (test/growth.py). It grows faster with the number of sections.
