@@ -1,10 +1,10 @@
 # Notes
 
 ## Open questions
-The LiveSplit ticket leaves these open. Each has the answer that the program uses today.
+The game time ticket leaves these open. Each has the answer that the program uses today.
 
-- **What if I skip a split, and then reset before the next one?** The ticket puts the stop in the section after the last time, so that's a failure of the skipped section, though the run got past it. LiveSplit leaves an empty time there, which could be used to tell.
-- **How large or fine may a clock time be?** One is too large beyond LiveSplit's own limit, which is 10675199.02:48:05.4775807, or about 29,000 years. A file's times are exact to 18 decimals, where LiveSplit writes 7. A finer one is refused, and not rounded.
+- **Do loads count in a failure?** Yes. LiveSplit keeps no game time for a reset, so the stay in the section where an attempt stopped is real time, as are the 5 seconds. Its cap is the slowest finish in game time.
+- **What if an attempt's last time has a `GameTime` but no `RealTime`?** With `--game-time`, it's no failure, as when a date is missing. Its stay can't be worked out, and going by its last real time would fail a section that it finished.
 
 ## Rules that must always hold
 1. Tying my target never counts as beating it.
@@ -17,6 +17,8 @@ The LiveSplit ticket leaves these open. Each has the answer that the program use
 8. An attempt's finishes, if all are counted, add up to its own rounded time. So repeating my personal best never beats it, at any frame rate.
 9. Time that spans a skipped split never counts as one section's finish.
 10. Resetting at a checkpoint never counts as failing the next section.
+11. With `--game-time`, loading never counts toward a finish or my Personal Best.
+12. Without it, no answer depends on the file's game times.
 
 ## Other rules
 - Practice turns one try in ten, taken evenly from finishes and failures, into the section's best recorded time. So a section that's slow but steady gains nothing.
@@ -38,10 +40,14 @@ The LiveSplit ticket leaves these open. Each has the answer that the program use
 
 ### LiveSplit files
 - The file is read as UTF-8, whatever it declares. A DOCTYPE is skipped, so using an entity that it declares counts as malformed.
-- Each segment is a section, named by its position and its name. Only `RealTime` is used.
+- Each segment is a section, named by its position and its name.
+- Finishes and the Personal Best come from `RealTime`, or with `--game-time`, from `GameTime`. For them, a time that lacks that clock is a skipped split, whatever the other clock says.
 - A time counts only if its id is that of a kept attempt: one of the file's last N with `--last N`, and otherwise any. Ids are compared as they're written. An attempt with no id has no times.
 - A finish is the difference between an attempt's rounded running totals. It isn't counted after a skipped split, or if it's under 1 frame. A section with no finish is reported as never finished.
 - An attempt with no time in the last section stopped in the section after its last time. Its stay there is `ended` - `started` + `Offset` - `PauseTime` - its exact total. Under 5 seconds, or with a date missing, that's no try. Otherwise it's a failure, rounded, and capped at the section's slowest counted finish, if it has one.
+- Where an attempt stopped and how long it stayed go by its real times, even with `--game-time`. So one with no game times can still fail a section.
+- `--game-time` is refused without `--livesplit`, or if no kept attempt has a game time in any section. That's reported before a missing target.
 - The target defaults to the last section's Personal Best, whatever `--last` is. One that rounds to under 0 frames is refused.
+- A clock time is too large beyond LiveSplit's own limit, which is 10675199.02:48:05.4775807, or about 29,000 years. A file's times are exact to 18 decimals, and a finer one is refused.
 - An empty time or date is the same as a missing one. In a time, the hours, minutes and seconds have two digits each, and a date is `MM/dd/yyyy HH:mm:ss`.
-- A time or date is only refused if it's needed. So a dropped attempt's may be anything, as may a finished attempt's dates, or the Personal Best when there's a `--target`. A repeated id is refused even if its attempt isn't kept.
+- A time or date is only refused if it's needed. So a dropped attempt's may be anything, as may a finished attempt's dates, or the Personal Best when there's a `--target`. With `--game-time`, an attempt's real times are only needed to work out its stay. A repeated id is refused even if its attempt isn't kept.

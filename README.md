@@ -54,6 +54,8 @@ Time that spans a skipped split is no section's finish. An attempt that ended un
 
     $ sed 's/20:14:08/20:13:40/' examples/castle.lss | tmp/when-to-reset - --livesplit --restart 0:15
 
+**Skipping a split and then resetting counts against the skipped section,** though the run got past it. An attempt is taken to have stopped in the section after its last time.
+
 A file of 5,000 attempts and 30 sections takes about 0.2 seconds longer than its times do in a plain file.
 
 ## What's proved
