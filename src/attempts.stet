@@ -9,8 +9,11 @@ pub data Attempt {
   // The exact total at the end of each section, up to the last that has a time. A split that was
   // skipped has none.
   splits: List<Time?>,
-  stopped_at: Time? = none,  // what the timer showed, if it was reset and that's known
+  stop: Stop? = none,  // if it was reset, and it's known when
 }
+
+// The section that an attempt was reset in, and how long it had been there.
+pub data Stop { section: Size, stay: Time }
 
 // A shorter stay in a section is a reset at the checkpoint before it.
 const shortest_try: Time = 5 * clock.second
@@ -27,6 +30,16 @@ pub fn running_totals(times: [Time?]) -> List<Time?> {
   }
 
   splits
+}
+
+// `timer` is the real time at the reset, so the times have to be real too, or the stay would take
+// in every load before it.
+pub fn find_stop(real_times: [Time?], timer: Time) -> Stop {
+  claim is_stop_of(result, real_times, timer)
+
+  splits = running_totals(real_times)
+  last = splits.last() else return Stop { section: 0, stay: timer }
+  Stop { section: splits.size, stay: timer - (last else panic("the last split has a time")) }
 }
 
 // The total as a section began. It's none after a skipped split, or past the end of the attempt.
@@ -47,10 +60,9 @@ fn Attempt.finish(self, section: Size, fps: FrameRate) -> i128? {
 fn Attempt.failure(self, section: Size, fps: FrameRate) -> i128? {
   claim @stays_in(section, fps) == if result is some(frames) { [frames] } else { [] }
 
-  if section != @splits.size { return none }
-  start = @start(section) else panic("the last split has a time")
-  stay = try @stopped_at - start
-  if stay >= shortest_try { nearest_frame(stay, fps) } else { none }
+  stop = try @stop
+  if section != stop.section { return none }
+  if stop.stay >= shortest_try { nearest_frame(stop.stay, fps) } else { none }
 }
 
 pub data TooManyFrames { section: Text, attempt: Text }

@@ -1,7 +1,12 @@
 const ms = clock.second / 1000
 
-fn attempt(times_in_ms: [Int?]) -> Attempt {
-  Attempt { id: "1", splits: running_totals(times_in_ms.map(time => time.map(n => ms * n))) }
+fn attempt(times_in_ms: [Int?], stopped_at: Time? = none) -> Attempt {
+  times: List<Time?> = times_in_ms.map(time => time.map(n => ms * n))
+  Attempt {
+    id: "1",
+    splits: running_totals(times),
+    stop: stopped_at.map(timer => find_stop(times, timer)),
+  }
 }
 
 fn finishes(times_in_ms: [Int?], fps: FrameRate) -> List<List<FinishTime>> {
@@ -31,7 +36,7 @@ test "the frames have to fit in an Int" {
 
 // The failures in three sections, where another attempt took 20 seconds over each of the first two.
 fn failures(times_in_ms: [Int?], stopped_at: Time?) -> List<List<Frames>> {
-  both = [attempt([20_000, 20_000]), Attempt { ..attempt(times_in_ms), stopped_at }]
+  both = [attempt([20_000, 20_000]), attempt(times_in_ms, stopped_at)]
   sections(["A", "B", "C"], both, 10).map(section => section.failures)
 }
 

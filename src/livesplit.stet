@@ -68,11 +68,8 @@ fn read_attempt(run: Run, entry: splits_file.Attempt) -> Attempt {
 
   splits = attempts.running_totals(times)
   is_finished = splits.size == run.segments.size
-  Attempt {
-    id: entry.id,
-    splits,
-    stopped_at: if is_finished { none } else { timer_at_end(run, entry) },
-  }
+  timer = if is_finished { none } else { timer_at_end(run, entry) }
+  Attempt { id: entry.id, splits, stop: timer.map(end => attempts.find_stop(times, end)) }
 }
 
 fn timer_at_end(run: Run, entry: splits_file.Attempt) -> Time? {

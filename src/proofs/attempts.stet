@@ -18,6 +18,15 @@ spec fn are_totals_of(splits: [Time?], times: [Time?]) -> Bool {
     and every i in splits.size..times.size { times[i] is none }
 }
 
+// Whether `stop` is in the section after the last time, and its stay is the rest of the timer's
+// time.
+spec fn is_stop_of(stop: Stop, times: [Time?], timer: Time) -> Bool {
+  stop.section <= times.size
+    and (stop.section == 0 or times[stop.section - 1] is not none)
+    and (every i in stop.section..times.size { times[i] is none })
+    and stop.stay == timer - total_of(times)
+}
+
 spec fn Attempt.total_before(self, section: Int) -> Time? {
   if section == 0 { 0 } else if 0 < section <= @splits.size { @splits[section - 1] } else { none }
 }
@@ -33,10 +42,9 @@ spec fn Attempt.finishes_in(self, section: Int, fps: FrameRate) -> [Int] {
 
 // Its failure there, if it has one, before that's capped.
 spec fn Attempt.stays_in(self, section: Int, fps: FrameRate) -> [Int] {
-  if section != @splits.size { return [] }
-  end = @stopped_at else return []
-  start = @total_before(section) else return []
-  if end - start < 5 * clock.second { [] } else { [rounded(end - start, fps)] }
+  stop = @stop else return []
+  if section != stop.section or stop.stay < 5 * clock.second { return [] }
+  [rounded(stop.stay, fps)]
 }
 
 spec fn capped(stay: Int, finishes: [FinishTime]) -> Int {
@@ -106,9 +114,15 @@ pub proof fn skips_are_left_out(attempt: Attempt, times: [Time?], fps: FrameRate
   }
 }
 
-// An attempt that's reset within 5 seconds of its last time fails no section.
-pub proof fn resetting_is_no_failure(attempt: Attempt, times: [Time?], fps: FrameRate) {
-  require are_totals_of(attempt.splits, times)
-  require attempt.stopped_at is not some(end) or end < total_of(times) + 5 * clock.second
+// An attempt that's reset within 5 seconds of its last real time fails no section, whatever
+// clock its splits are on.
+pub proof fn resetting_is_no_failure(
+  attempt: Attempt,
+  real_times: [Time?],
+  timer: Time,
+  fps: FrameRate,
+) {
+  require attempt.stop is not some(stop) or is_stop_of(stop, real_times, timer)
+  require timer < total_of(real_times) + 5 * clock.second
   claim every section: Int { attempt.stays_in(section, fps).size == 0 }
 }
