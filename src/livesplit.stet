@@ -53,7 +53,8 @@ pub fn history(run: Run, most: Int?, fps: FrameRate) -> History {
 
 pub fn personal_best(run: Run, fps: FrameRate) -> Frames {
   last = run.segments.last() else fail Invalid.no_target
-  time = read_time(last.personal_best, () => :personal_best(last.name)) else fail Invalid.no_target
+  time =
+    read_time(last.personal_best.real, () => :personal_best(last.name)) else fail Invalid.no_target
   Frames.of(clock.nearest_frame(time, fps)) else fail Invalid.bad_target(last.name)
 }
 
@@ -61,7 +62,7 @@ fn read_attempt(run: Run, entry: splits_file.Attempt) -> Attempt {
   var times = List<Time?>()
   for segment in run.segments {
     times.push(match segment.times.get(entry.id) {
-      some(written) => read_time(written, () => :time(segment.name, entry.id))
+      some(written) => read_time(written.real, () => :time(segment.name, entry.id))
       none => none
     })
   }

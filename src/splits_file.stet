@@ -10,9 +10,12 @@ pub data Attempt { id: Text, started: Text, ended: Text, pause: Text }
 
 pub data Segment {
   name: Text,  // with its position, as in `2. Mines`
-  personal_best: Text,
-  times: Map<Text, Text>,  // by the id of their attempt
+  personal_best: Readings,
+  times: Map<Text, Readings>,  // by the id of their attempt
 }
+
+// One time, as each of LiveSplit's clocks showed it.
+pub data Readings { real: Text = "", game: Text = "" }
 
 pub type Invalid =
   | malformed(scan.ParseError)
@@ -75,7 +78,7 @@ fn read_attempt(edit reader: Reader) -> Attempt {
 }
 
 fn read_segment(edit reader: Reader, position: Int) -> Segment {
-  var name = "", personal_best = "", times = Map<Text, Text>()
+  var name = "", personal_best = Readings {}, times = Map<Text, Readings>()
   var repeated_id: Text? = none  // It's reported at the end, since the name may come last.
   depth = reader.depth()
   while reader.next_child(depth) {
@@ -83,14 +86,14 @@ fn read_segment(edit reader: Reader, position: Int) -> Segment {
       "Name" => name = reader.inner_text()
       "SplitTimes" => while next_child(edit reader, depth + 1, "SplitTime") {
         if attribute(reader, "name") == "Personal Best" {
-          personal_best = child_text(edit reader, "RealTime")
+          personal_best = read_readings(edit reader)
         }
       }
       "SegmentHistory" => while next_child(edit reader, depth + 1, "Time") {
         id = attribute(reader, "id")
         if id.is_empty() { continue }
         if times.has(id) { repeated_id = repeated_id else id }
-        times[id] = child_text(edit reader, "RealTime")
+        times[id] = read_readings(edit reader)
       }
       else => {}
     }
@@ -99,6 +102,20 @@ fn read_segment(edit reader: Reader, position: Int) -> Segment {
   section = "{position}. {times_file.shown_name(name)}"
   if repeated_id is some(id) { fail Invalid.repeated_time(section, id) }
   Segment { name: section, personal_best, times }
+}
+
+fn read_readings(edit reader: Reader) -> Readings {
+  var readings = Readings {}
+  depth = reader.depth()
+  while reader.next_child(depth) {
+    match reader.name() {
+      "RealTime" => readings.real = trimmed_text(edit reader)
+      "GameTime" => readings.game = trimmed_text(edit reader)
+      else => {}
+    }
+  }
+
+  readings
 }
 
 // Moves to the next child with this name, of the element that's open at `depth`. If there's none,

@@ -15,7 +15,7 @@ test "only the parts that may be needed are picked out, in any order" {
             <Time id="3" /><Time /><Time><RealTime>00:00:01</RealTime></Time>
           </SegmentHistory>
           <SplitTimes>
-            <SplitTime name="Personal Best"><RealTime>soon</RealTime></SplitTime>
+            <SplitTime name="Personal Best"><RealTime>soon</RealTime><GameTime> sooner </GameTime></SplitTime>
             <SplitTime name="World record"><RealTime>00:00:01</RealTime></SplitTime>
           </SplitTimes>
           <Name>#1: Mines &amp; <![CDATA[<Tower>]]></Name>
@@ -33,13 +33,18 @@ test "only the parts that may be needed are picked out, in any order" {
     """
 
   blank = Attempt { id: "", started: "", ended: "", pause: "" }
-  times = Map<Text, Text>.of_pairs([("1", "00:00:10"), ("2", ""), ("3", "")])
+  times = Map<Text, Readings>.of_pairs([
+    ("1", Readings { real: "00:00:10", game: "00:00:08" }),
+    ("2", Readings { game: "00:00:08" }),
+    ("3", Readings {}),
+  ])
+  personal_best = Readings { real: "soon", game: "sooner" }
   expect parse(text) == Run {
     offset: "-00:00:02",
     attempts: [Attempt { id: "1", started: "then", ended: "now", pause: "00:00:03" }, blank, blank],
     segments: [
-      Segment { name: "1. #1: Mines & <Tower>", personal_best: "soon", times },
-      Segment { name: "2. ", personal_best: "", times: Map() },
+      Segment { name: "1. #1: Mines & <Tower>", personal_best, times },
+      Segment { name: "2. ", personal_best: Readings {}, times: Map() },
     ],
   }
 }
