@@ -11,6 +11,9 @@ pub type Time = i128
 pub const second: Time = 1_000_000_000_000_000_000
 const places = 18
 
+// The clock that a run is raced on. Game time stops while the game loads.
+pub type Timing = real | game
+
 // LiveSplit counts tenths of a microsecond in an Int. Millions of its longest times fit in a Time.
 const longest: Time = i128(Int.max_value()) * (second / 10_000_000)
 

@@ -1,6 +1,6 @@
 // Reads a route and its target from a LiveSplit file.
-import ./attempts { Attempt }
-import ./clock { FrameRate, Time }
+import ./attempts { Attempt, Stop }
+import ./clock { FrameRate, Time, Timing }
 import ./route { Frames, Section }
 import ./splits_file { Run }
 
@@ -15,7 +15,8 @@ pub type Place =
 pub type Invalid =
   | bad_time(Place, written: Text)
   | bad_date(attempt: Text, written: Text)
-  | no_target
+  | no_game_times
+  | no_target(Timing)
   | bad_target(section: Text)
 
 pub Invalid is Shown {
@@ -24,7 +25,9 @@ pub Invalid is Shown {
       :bad_time(place, written) => "{place.words()}: expected a time such as 00:01:30.5, of at most 29,000 years, but found {written}"
       :bad_date(attempt, written) =>
         "attempt {attempt}: expected a date such as 12/31/2026 23:56:00, but found {written}"
-      :no_target => "the last section has no Personal Best, so give a --target"
+      :no_game_times => "no kept attempt has a game time, so leave out --game-time"
+      :no_target(:real) => "the last section has no Personal Best, so give a --target"
+      :no_target(:game) => "the last section's Personal Best has no game time, so give a --target"
       :bad_target(section) =>
         "section {section}: the Personal Best is negative or too large, so give a --target"
     }
@@ -41,36 +44,55 @@ fn Place.words(self) -> LogLine {
 }
 
 // Keeps only the last `most` attempts, if that's given.
-pub fn history(run: Run, most: Int?, fps: FrameRate) -> History {
-  var kept = List<Attempt>()
-  for entry in run.attempts.last_items(most else run.attempts.size) {
-    kept.push(read_attempt(run, entry))
+pub fn history(run: Run, most: Int?, timing: Timing, fps: FrameRate) -> History {
+  entries = run.attempts.last_items(most else run.attempts.size)
+  if timing is :game and entries.all(entry => sections_timed(run, entry.id, :game) == 0) {
+    fail Invalid.no_game_times
   }
+
+  var kept = List<Attempt>()
+  for entry in entries { kept.push(read_attempt(run, entry, timing)) }
 
   names = run.segments.map(segment => segment.name)
   History { attempt_count: kept.size, sections: attempts.sections(names, kept, fps) }
 }
 
-pub fn personal_best(run: Run, fps: FrameRate) -> Frames {
-  last = run.segments.last() else fail Invalid.no_target
-  time =
-    read_time(last.personal_best.real, () => :personal_best(last.name)) else fail Invalid.no_target
+pub fn personal_best(run: Run, timing: Timing, fps: FrameRate) -> Frames {
+  last = run.segments.last() else fail Invalid.no_target(timing)
+  time = read_time(last.personal_best.on(timing), () => :personal_best(last.name))
+    else fail Invalid.no_target(timing)
   Frames.of(clock.nearest_frame(time, fps)) else fail Invalid.bad_target(last.name)
 }
 
-fn read_attempt(run: Run, entry: splits_file.Attempt) -> Attempt {
+fn read_attempt(run: Run, entry: splits_file.Attempt, timing: Timing) -> Attempt {
+  splits = attempts.running_totals(read_times(run, entry.id, timing))
+  Attempt { id: entry.id, splits, stop: read_stop(run, entry, splits.size) }
+}
+
+// A reset is only dated by the real clock, so it goes by the real times, whichever clock is raced.
+fn read_stop(run: Run, entry: splits_file.Attempt, split_count: Size) -> Stop? {
+  reached = sections_timed(run, entry.id, :real)
+  if reached == run.segments.size { return none }
+  if reached < split_count { return none }  // It got further, but the file doesn't say when.
+
+  timer = try timer_at_end(run, entry)
+  attempts.find_stop(read_times(run, entry.id, :real), timer)
+}
+
+// How many sections there are up to the attempt's last time on this clock.
+fn sections_timed(run: Run, id: Str, timing: Timing) -> Size {
+  last =
+    run.segments.find_last_where(segment => not segment.time(id, timing).is_empty()) else return 0
+  last + 1
+}
+
+fn read_times(run: Run, id: Str, timing: Timing) -> List<Time?> {
   var times = List<Time?>()
   for segment in run.segments {
-    times.push(match segment.times.get(entry.id) {
-      some(written) => read_time(written.real, () => :time(segment.name, entry.id))
-      none => none
-    })
+    times.push(read_time(segment.time(id, timing), () => :time(segment.name, id)))
   }
 
-  splits = attempts.running_totals(times)
-  is_finished = splits.size == run.segments.size
-  timer = if is_finished { none } else { timer_at_end(run, entry) }
-  Attempt { id: entry.id, splits, stop: timer.map(end => attempts.find_stop(times, end)) }
+  times
 }
 
 fn timer_at_end(run: Run, entry: splits_file.Attempt) -> Time? {

@@ -1,6 +1,6 @@
 import cli
 import io
-import ./clock { FrameRate }
+import ./clock { FrameRate, Timing }
 import ./curves
 import ./livesplit
 import ./planner { Goal }
@@ -15,12 +15,14 @@ data Options {
   // a line for each section, such as `Forest: 1200 1260 x400`, where x marks a failure
   times: cli.FileOrDash,
   livesplit: Bool,      // read TIMES as a LiveSplit file, whose Personal Best is the default target
+  game_time: Bool,      // use a LiveSplit file's game times, which leave out loads
   last: AttemptCount?,  // keep only the last N attempts in a LiveSplit file
   target: Length?,      // the time to beat, in frames or as m:ss or h:mm:ss
   restart: Length,      // the delay from giving up one attempt to starting the next
   fps: FrameRate = 60,  // frames per second, to convert clock times
 }
-  where livesplit or target is not none, "--target is needed",
+  where livesplit or not game_time, "--game-time needs --livesplit",
+    livesplit or target is not none, "--target is needed",
     livesplit or last is none, "--last needs --livesplit"
 
 type AttemptCount = Int where it >= 1, "has to be at least 1"
@@ -54,10 +56,11 @@ fn read_input(options: Options) -> Input {
     return Input { sections: times_file.parse(text), goal: Goal { target, restart_delay } }
   }
 
+  timing: Timing = if options.game_time { :game } else { :real }
   run = splits_file.parse(text)
-  history = livesplit.history(run, options.last, fps)
-  target = given_target else livesplit.personal_best(run, fps)
-  summary = report.summary(history.attempt_count, history.sections, target, fps)
+  history = livesplit.history(run, options.last, timing, fps)
+  target = given_target else livesplit.personal_best(run, timing, fps)
+  summary = report.summary(history.attempt_count, history.sections, target, timing, fps)
   Input { sections: history.sections, goal: Goal { target, restart_delay }, summary }
 }
 

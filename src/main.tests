@@ -92,6 +92,8 @@ test "a bad option is refused by its name" with scenarios {
     ("--target 121 --restart -1", "--restart"),
     ("--target 121 --restart 0 --fps 0", "--fps"),
     ("--target 121 --restart 0 --last 1", "--last"),
+    ("--target 2:40 --restart 0:15 --game-time", "--livesplit"),
+    ("--restart 0:15 --game-time", "--livesplit"),
     ("--livesplit --restart 0 --last 0", "--last"),
     ("--livesplit --restart 0 --last -1", "--last"),
     ("--target 1:60 --restart 0", "--target"),
@@ -386,6 +388,118 @@ test "--last goes by the file's order, and keeps all if there are fewer" with sc
       == run_livesplit(slump, "--restart 0 --last 3")
     expect run_livesplit(slump, "--restart 0 --last {each(4, 5, Int.max_value())}")
       == run_livesplit(slump, "--restart 0")
+  })
+}
+
+const loads: Str = embed "samples/loads.lss"
+const loads_one_run: Str = embed "samples/loads_one_run.lss"
+const loads_skips: Str = embed "samples/loads_skips.lss"
+const no_game_best: Str = embed "samples/no_game_best.lss"
+const no_game_times: Str = embed "samples/no_game_times.lss"
+const bad_game_time: Str = embed "samples/bad_game_time.lss"
+
+test "--game-time takes the finishes and the Personal Best from the game's clock" with scenarios {
+  stdout = """
+    Attempts: 6. Finishes: 12. Failures: 2. Target: 21810 (6:03.500, game time).
+
+    Continue if the run's total frames are at or under the cutoff. Otherwise reset.
+
+    Checkpoint          Cutoff     Timer  Behind best
+    1. Forest             5534  1:32.233         +134
+    2. Mines             14519  4:01.983         +164
+    3. Dragon (finish)   21809  6:03.483         +164
+
+    Expected play: 0.44 hours (95805.0 frames), over 6.9 attempts.
+    Practice: 2. Mines. If 1 try in 10 there became your best time,
+    expected play would fall to 0.39 hours (84252.8 frames).
+
+    """
+
+  with_tool(() => {
+    expect run_livesplit(loads, "--game-time --restart 0:15") == CommandResult { stdout }
+  })
+}
+
+test "without --game-time, the game times make no difference" with scenarios {
+  stdout = """
+    Attempts: 6. Finishes: 12. Failures: 2. Target: 23430 (6:30.500).
+
+    Continue if the run's total frames are at or under the cutoff. Otherwise reset.
+
+    Checkpoint          Cutoff     Timer  Behind best
+    1. Forest             5999  1:39.983         +269
+    2. Mines             15839  4:23.983         +629
+    3. Dragon (finish)   23429  6:30.483         +629
+
+    Expected play: 0.18 hours (38856.3 frames), over 2.2 attempts.
+    Practice: 3. Dragon. If 1 try in 10 there became your best time,
+    expected play would fall to 0.17 hours (36980.6 frames).
+
+    """
+
+  file = each<Text>(
+    loads,
+    loads.replace("<GameTime>", "<GameTime>x"),
+    loads.replace("GameTime", "Other"),
+  )
+  with_tool(() => {
+    expect run_livesplit(file, "--restart 0:15") == CommandResult { stdout }
+  })
+}
+
+test "repeating a personal best only ties it in game time" with scenarios {
+  with_tool(() => {
+    expect run_livesplit(loads_one_run, "--game-time --restart 0:10 --fps 59.94") == CommandResult {
+      exit_code: 1,
+      stdout: "Attempts: 1. Finishes: 3. Failures: 0. Target: 10789 (2:59.997, game time).\n\n"
+        + unbeatable("10789: the best times only tie it").stdout,
+    }
+  })
+}
+
+test "a time with no game time is a skipped split" with scenarios {
+  stdout = """
+    Attempts: 4. Finishes: 8. Failures: 0. Target: 13560 (3:46.000, game time).
+
+    Continue if the run's total frames are at or under the cutoff. Otherwise reset.
+
+    Checkpoint          Cutoff     Timer  Behind best
+    1. Forest             3689  1:01.483          +89
+    2. Mines              9209  2:33.483         +179
+    3. Dragon (finish)   13559  3:45.983         +179
+
+    Expected play: 0.15 hours (32090.0 frames), over 3.0 attempts.
+    Practice: 3. Dragon. If 1 try in 10 there became your best time,
+    expected play would fall to 0.13 hours (29100.0 frames).
+
+    """
+
+  with_tool(() => {
+    expect run_livesplit(loads_skips, "--game-time --restart 600 --target 3:46 --last 4")
+      == CommandResult { stdout }
+  })
+}
+
+test "--game-time is refused if a game time that it needs is missing or bad" with scenarios {
+  no_times = "no kept attempt has a game time, so leave out --game-time"
+  in_mines = `section "2. Mines", attempt 2: ` + expected_time
+  (file, options, message) = each<(Text, Text, Text)>(
+    (no_game_best, "", "the last section's Personal Best has no game time, so give a --target"),
+    (no_game_times, "--target 2:40", no_times),
+    (no_game_times, "", no_times),
+    (loads.replace(`Attempt id="6"`, `Attempt id="7"`), "--last 1", no_times),
+    (loads.replace("AttemptHistory", "Other"), "", no_times),
+    (bad_game_time, "", "{in_mines} 1m34s"),
+    (bad_game_time.replace("1m34s", "10675200.00:00:00"), "", "{in_mines} 10675200.00:00:00"),
+    (
+      loads.replace("00:06:03.5000000", "soon"),
+      "",
+      `section "3. Dragon", Personal Best: ` + "{expected_time} soon",
+    ),
+  )
+
+  with_tool(() => {
+    expect run_livesplit(file, "--game-time --restart 0:15 {options}") == refusal(message)
   })
 }
 

@@ -2,17 +2,24 @@
 import big { Integer }
 import printf
 import unicode
-import ./clock { FrameRate, Rate }
+import ./clock { FrameRate, Rate, Timing }
 import ./exact { Exact, Fraction, Whole }
 import ./planner { Plan }
 import ./practice { Suggestion }
 import ./route { Frames, Section, Unbeatable }
 
-pub fn summary(attempts: Size, sections: [Section], target: Frames, fps: FrameRate) -> Text {
+pub fn summary(
+  attempts: Size,
+  sections: [Section],
+  target: Frames,
+  timing: Timing,
+  fps: FrameRate,
+) -> Text {
   finishes = sections.sum(section => section.finishes.size)
   failures = sections.sum(section => section.failures.size)
+  which_clock = if timing is :game { ", game time" } else { "" }
   "Attempts: {attempts}. Finishes: {finishes}. Failures: {failures}."
-    + " Target: {target} ({timer(target, fps)}).\n\n"
+    + " Target: {target} ({timer(target, fps)}{which_clock}).\n\n"
 }
 
 pub fn cutoffs(sections: [Section], plan: Plan, fps: FrameRate) -> Text {

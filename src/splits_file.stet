@@ -2,6 +2,7 @@
 // bad one only matters if it's used. That text is empty if the file has none.
 import scan
 import system
+import ./clock { Timing }
 import ./times_file
 import ./xml_reader { Reader }
 
@@ -16,6 +17,19 @@ pub data Segment {
 
 // One time, as each of LiveSplit's clocks showed it.
 pub data Readings { real: Text = "", game: Text = "" }
+
+pub fn Readings.on(self, timing: Timing) -> Str {
+  match timing {
+    :real => @real
+    :game => @game
+  }
+}
+
+// Returns the attempt's time in this segment, as it's written.
+pub fn Segment.time(self, id: Str, timing: Timing) -> Str {
+  readings = @times.get(id) else return ""
+  readings.on(timing)
+}
 
 pub type Invalid =
   | malformed(scan.ParseError)
