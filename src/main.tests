@@ -503,6 +503,82 @@ test "--game-time is refused if a game time that it needs is missing or bad" wit
   })
 }
 
+// Attempt 1 finishes. Attempt 2 has the given times, and ends when the timer shows `timer`.
+fn with_attempt(cave: Str, boss: Str, timer: Str) -> Text {
+  """
+    <Run>
+      <AttemptHistory>
+        <Attempt id="1" /><Attempt id="2" started="01/05/2027 00:00:00" ended="01/05/2027 {timer}" />
+      </AttemptHistory>
+      <Segments>{segment("Cave", cave)}{segment("Boss", boss)}</Segments>
+    </Run>
+    """
+}
+
+fn segment(name: Str, second_time: Str) -> Text {
+  """
+    <Segment><Name>{name}</Name><SegmentHistory>
+      <Time id="1">{both_clocks("00:00:30", "00:00:20")}</Time><Time id="2">{second_time}</Time>
+    </SegmentHistory></Segment>
+    """
+}
+
+fn real_only(time: Str) -> Text { "<RealTime>{time}</RealTime>" }
+fn game_only(time: Str) -> Text { "<GameTime>{time}</GameTime>" }
+fn both_clocks(real: Str, game: Str) -> Text { real_only(real) + game_only(game) }
+
+test "with --game-time, resets still go by the real clock" with scenarios {
+  split = both_clocks("00:00:40", "00:00:25")
+  (file, cave_tries, boss_tries) = each<(Text, Str, Str)>(
+    // Cave's 15 seconds of loading are no part of the stay in Boss.
+    (with_attempt(split, "", "00:00:44"), "20 25", "20"),
+    (with_attempt(split, "", "00:00:45"), "20 25", "20 x5"),
+    // The cap is the slowest finish in game time.
+    (with_attempt(split, "", "00:01:05"), "20 25", "20 x20"),
+    // A split with no game time still shows how far the attempt got.
+    (with_attempt(real_only("00:00:40"), "", "00:00:44"), "20", "20"),
+    (with_attempt(real_only("00:00:40"), "", "00:00:47"), "20", "20 x7"),
+    (with_attempt(split, real_only("00:00:40"), "00:09:00"), "20 25", "20"),
+    // If its last split has no real time, the stay isn't known.
+    (with_attempt(game_only("00:00:25"), "", "00:00:47"), "20 25", "20"),
+    (with_attempt(split, game_only("00:00:22"), "00:01:20"), "20 25", "20 22"),
+  )
+
+  with_tool(() => {
+    options = "--target 50 --restart 3 --fps 1"
+    advice = run_livesplit(file, "--game-time {options}").stdout.cut_text("\n\n").1
+    plain = run_command("- {options}", input: "1. Cave: {cave_tries}\n2. Boss: {boss_tries}")
+    expect plain.exit_code == 0 and advice == plain.stdout
+  })
+}
+
+test "with --game-time, a real time is only needed for a stay" with scenarios {
+  options = "--game-time --restart 0:15"
+  with_tool(() => {
+    // These are from a finished attempt, one with no dates, and the Personal Best.
+    unneeded = each("00:02:40", "00:02:09", "00:01:41.2500000", "00:06:30.5000000")
+    expect loads.contains(real_only(unneeded))
+    expect run_livesplit(loads.replace(real_only(unneeded), real_only("x")), options)
+      == run_livesplit(loads, options)
+    expect run_livesplit(loads.replace("00:02:38", "x"), options)
+      == refusal(`section "2. Mines", attempt 4: ` + "{expected_time} x")
+  })
+}
+
+test "a game time that isn't needed may be anything" with scenarios {
+  (time, options) = each(
+    ("00:01:30.5000000", "--last 5"),
+    ("00:06:03.5000000", "--target 6:04"),
+    ("00:04:01.5000000", ""),
+  )
+  with_tool(() => {
+    all = "--game-time --restart 0:15 {options}"
+    result = run_livesplit(loads.replace(game_only(time), game_only("x")), all)
+    expect loads.contains(game_only(time)) and result.exit_code == 0
+    expect result == run_livesplit(loads, all)
+  })
+}
+
 const readme: Str = embed "../README.md"
 const castle: Str = embed "../examples/castle.lss"
 
