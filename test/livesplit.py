@@ -1,6 +1,7 @@
 #!/usr/bin/env python3
 """Converts drawn LiveSplit files to plain ones by a separate exact model, and checks that the built
-program says the same for both. The largest also has to take little longer than its plain file.
+program says the same for both, by real time and by game time. The largest also has to take little
+longer than its plain file.
 """
 import math
 import os
@@ -19,6 +20,7 @@ SLOWEST = 1.5  # the most that a large file may take, as a multiple of its plain
 class Attempt:
     id: int
     times: list  # in seconds for each section, or None
+    game_times: list  # the same, without loads
     lasted: int  # from `started` to `ended`, or None if one is missing
     pause: Fraction
 
@@ -30,11 +32,12 @@ def span(seconds):
     return "-" * (seconds < 0) + days + clock + (f".{ticks:07}" if ticks else "")
 
 
-def both_clocks(seconds):
-    return f"<RealTime>{span(seconds)}</RealTime><GameTime>{span(seconds / 2)}</GameTime>"
+def both_clocks(real, game):
+    clocks = [("RealTime", real), ("GameTime", game)]
+    return "".join(f"<{tag}>{span(each)}</{tag}>" for tag, each in clocks if each is not None)
 
 
-def splits_file(rng, attempts, offset, best):
+def splits_file(rng, attempts, offset, bests):
     lines = [f"<Run><Offset>{span(offset)}</Offset><AttemptHistory>"]
     for attempt in attempts:
         started = datetime(2028, 2, 29) + timedelta(seconds=rng.randrange(-90_000, 90_000))
@@ -48,11 +51,11 @@ def splits_file(rng, attempts, offset, best):
     lines.append("</AttemptHistory><Segments>")
     for i in range(len(attempts[0].times)):
         lines.append('<Segment><Name>Boss</Name><SplitTimes><SplitTime name="Personal Best">')
-        lines.append(f"{both_clocks(best)}</SplitTime></SplitTimes><SegmentHistory>")
-        lines.append(f'<Time id="-1">{both_clocks(Fraction(1))}</Time>')
+        lines.append(f"{both_clocks(*bests)}</SplitTime></SplitTimes><SegmentHistory>")
+        lines.append(f'<Time id="-1">{both_clocks(1, 1)}</Time>')
         for attempt in rng.sample(attempts, len(attempts)):
-            if attempt.times[i] is not None:
-                lines.append(f'<Time id="{attempt.id}">{both_clocks(attempt.times[i])}</Time>')
+            if clocks := both_clocks(attempt.times[i], attempt.game_times[i]):
+                lines.append(f'<Time id="{attempt.id}">{clocks}</Time>')
             elif rng.random() < 0.5:
                 lines.append(f'<Time id="{attempt.id}" />')
         lines.append("</SegmentHistory></Segment>")
@@ -64,22 +67,23 @@ def nearest(number):
     return math.floor(number + Fraction(1, 2))
 
 
-def tries(attempts, offset, fps):
+def tries(attempts, offset, fps, by_game):
     """Returns each section's finishes, and each section's failures."""
     count = len(attempts[0].times)
     finishes, stays = [[] for _ in range(count)], [[] for _ in range(count)]
     for attempt in attempts:
-        total, rounded, stopped_in = 0, 0, 0
-        for i, seconds in enumerate(attempt.times):
+        total, rounded, reached = 0, 0, 0
+        for i, seconds in enumerate(attempt.game_times if by_game else attempt.times):
             if seconds is not None:
                 total += seconds
                 before, rounded = rounded, nearest(total * fps)
-                if stopped_in == i and rounded - before >= 1:
+                if reached == i and rounded - before >= 1:
                     finishes[i].append(rounded - before)
-                stopped_in = i + 1
+                reached = i + 1
 
-        if stopped_in < count and attempt.lasted is not None:
-            stay = attempt.lasted + offset - attempt.pause - total
+        stopped_in = max((i + 1 for i in range(count) if attempt.times[i] is not None), default=0)
+        if reached <= stopped_in < count and attempt.lasted is not None:
+            stay = attempt.lasted + offset - attempt.pause - sum(filter(None, attempt.times))
             if stay >= 5:
                 stays[stopped_in].append(nearest(stay * fps))
 
@@ -93,13 +97,13 @@ def run(*arguments):
     return done, time.monotonic() - start
 
 
-def compare(rng, attempts, offset, best, fps, last):
+def compare(rng, attempts, offset, bests, fps, last, by_game):
     """Returns the exit code, and the seconds that each kind of file took."""
     kept = attempts[-last:]
-    finishes, failures = tries(kept, offset, Fraction(fps))
-    target = nearest(best * Fraction(fps))
+    finishes, failures = tries(kept, offset, Fraction(fps), by_game)
+    target = nearest(bests[by_game] * Fraction(fps))
     with open("run.lss", "w") as file:
-        file.write(splits_file(rng, attempts, offset, best))
+        file.write(splits_file(rng, attempts, offset, bests))
     with open("times", "w") as file:
         for i, (finished, failed) in enumerate(zip(finishes, failures)):
             # A plain file can't have a section with no tries, but a failure gets the same report.
@@ -107,11 +111,17 @@ def compare(rng, attempts, offset, best, fps, last):
             print(f"{i + 1}. Boss:", *words, file=file)
 
     options = ["--restart", "0:07", "--fps", fps]
-    read, seconds = run("run.lss", "--livesplit", "--last", str(last), *options)
+    clock = ["--game-time"] if by_game else []
+    read, seconds = run("run.lss", "--livesplit", *clock, "--last", str(last), *options)
+    if by_game and all(each is None for attempt in kept for each in attempt.game_times):
+        assert (read.returncode, read.stdout) == (2, "") and "--game-time" in read.stderr, read
+        return 2, seconds, None
+
     plain, plain_seconds = run("times", "--target", str(target), *options)
     summary, _, advice = read.stdout.partition("\n\n")
     counts = f"Finishes: {sum(map(len, finishes))}. Failures: {sum(map(len, failures))}."
     assert summary.startswith(f"Attempts: {len(kept)}. {counts} Target: {target} ("), (read, counts)
+    assert summary.endswith(", game time).") == by_game, read
     assert (read.returncode, advice) == (plain.returncode, plain.stdout), (read, plain)
     return read.returncode, seconds, plain_seconds
 
@@ -129,10 +139,19 @@ def odd_attempt(rng, id, count, offset):
     pause = rng.choice([0, 0, seconds(0, 200_000)])
     stay = rng.choice([-3, 0, 4, 5, 5, 6, 9, 100_000])
     lasted = int(sum(filter(None, times)) + stay + pause - offset) if rng.random() < 0.9 else None
-    return Attempt(id, times + [None] * (count - reached), lasted, pause)
+    times += [None] * (count - reached)
+
+    # Some attempts have no game times, and in others the two clocks may have different gaps.
+    def without_loads(real):
+        if rng.random() < 0.1:
+            return rng.choice([None, seconds(4, 14)])
+        return None if real is None else real - seconds(0, 4)
+
+    game_times = [*map(without_loads, times)] if rng.random() < 0.85 else [None] * count
+    return Attempt(id, times, game_times, lasted, pause)
 
 
-def check_odd_files():
+def check_odd_files(by_game):
     codes = []
     for seed in range(300):
         rng = random.Random(seed)
@@ -140,24 +159,27 @@ def check_odd_files():
         ids = rng.sample(range(100), rng.randint(1, 20))
         attempts = [odd_attempt(rng, id, count, offset) for id in ids]
         best = Fraction(rng.randrange(400 * count, 480 * count), 40)
+        bests = (best, best - 2 * count)
         fps = rng.choice(["0.3", "1", "20", "59.94", "60", "60.098814"])
-        codes.append(compare(rng, attempts, offset, best, fps, rng.randint(1, 25))[0])
+        codes.append(compare(rng, attempts, offset, bests, fps, rng.randint(1, 25), by_game)[0])
 
     assert codes.count(0) > 100 and codes.count(1) > 20, "too few files had each kind of answer"
+    assert (2 in codes) == by_game
 
 
-def check_large_file():
+def check_large_file(by_game):
     rng = random.Random(1)
     attempts = []
     for id in range(5000):
         reached = 30 if rng.random() < 0.9 else rng.randrange(30)
         times = [60 + Fraction(int(10 * TICKS * rng.random() ** 3), TICKS) for _ in range(reached)]
         lasted = int(sum(times)) + rng.randrange(60)
-        attempts.append(Attempt(id, times + [None] * (30 - reached), lasted, 0))
+        rest = [None] * (30 - reached)
+        attempts.append(Attempt(id, times + rest, [each - 4 for each in times] + rest, lasted, 0))
 
     # Other work on the machine can slow any one run, so it gets three chances.
     for _ in range(3):
-        code, seconds, plain_seconds = compare(rng, attempts, 0, Fraction(1860), "60", 5000)
+        code, seconds, plain_seconds = compare(rng, attempts, 0, (1860, 1740), "60", 5000, by_game)
         print(f"5,000 attempts: {seconds:.2f} s, against {plain_seconds:.2f} from a plain file")
         assert code == 0
         if seconds <= SLOWEST * plain_seconds:
@@ -166,5 +188,6 @@ def check_large_file():
     raise AssertionError("the LiveSplit file took too long")
 
 
-check_odd_files()
-check_large_file()
+for by_game in (False, True):
+    check_odd_files(by_game)
+    check_large_file(by_game)
