@@ -1,8 +1,10 @@
 // Reads a route and its target from a LiveSplit file.
+part proofs/livesplit
+
 import ./attempts { Attempt, Stop }
 import ./clock { FrameRate, Time, Timing }
 import ./route { Frames, Section }
-import ./splits_file { Run }
+import ./splits_file { Readings, Run, Segment }
 
 pub data History { attempt_count: Size, sections: List<Section> }
 
@@ -45,6 +47,15 @@ fn Place.words(self) -> LogLine {
 
 // Keeps only the last `most` attempts, if that's given.
 pub fn history(run: Run, most: Int?, timing: Timing, fps: FrameRate) -> History {
+  claim if succeeds { attempts.sections returned result.sections }
+  claim before attempts.sections(_, counted, rate) {
+    rate == fps
+      and counted.size == min(most else run.attempts.size, run.attempts.size)
+      and every i, attempt in counted {
+        is_read_from(attempt, run, run.attempts[run.attempts.size - counted.size + i], timing)
+      }
+  }
+
   entries = run.attempts.last_items(most else run.attempts.size)
   if timing is :game and entries.all(entry => sections_timed(run, entry.id, :game) == 0) {
     fail Invalid.no_game_times
@@ -58,6 +69,12 @@ pub fn history(run: Run, most: Int?, timing: Timing, fps: FrameRate) -> History 
 }
 
 pub fn personal_best(run: Run, timing: Timing, fps: FrameRate) -> Frames {
+  claim if succeeds {
+    run.segments.last() is some(segment)
+      and time_of(reading(segment.personal_best, timing)) is some(best)
+      and result == clock.rounded(best, fps)
+  }
+
   last = run.segments.last() else fail Invalid.no_target(timing)
   time = read_time(last.personal_best.on(timing), () => :personal_best(last.name))
     else fail Invalid.no_target(timing)
@@ -65,12 +82,16 @@ pub fn personal_best(run: Run, timing: Timing, fps: FrameRate) -> Frames {
 }
 
 fn read_attempt(run: Run, entry: splits_file.Attempt, timing: Timing) -> Attempt {
+  claim if succeeds { is_read_from(result, run, entry, timing) }
+
   splits = attempts.running_totals(read_times(run, entry.id, timing))
   Attempt { id: entry.id, splits, stop: read_stop(run, entry, splits.size) }
 }
 
 // A reset is only dated by the real clock, so it goes by the real times, whichever clock is raced.
 fn read_stop(run: Run, entry: splits_file.Attempt, split_count: Size) -> Stop? {
+  claim if succeeds { is_stop_in(result, run, entry, split_count) }
+
   reached = sections_timed(run, entry.id, :real)
   if reached == run.segments.size { return none }
   if reached < split_count { return none }  // It got further, but the file doesn't say when.
@@ -81,12 +102,23 @@ fn read_stop(run: Run, entry: splits_file.Attempt, split_count: Size) -> Stop? {
 
 // How many sections there are up to the attempt's last time on this clock.
 fn sections_timed(run: Run, id: Str, timing: Timing) -> Size {
+  claim result <= run.segments.size
+  claim result == 0 or written_in(run.segments[result - 1], id, timing).size > 0
+  claim every i in result..run.segments.size { written_in(run.segments[i], id, timing).size == 0 }
+
   last =
     run.segments.find_last_where(segment => not segment.time(id, timing).is_empty()) else return 0
   last + 1
 }
 
 fn read_times(run: Run, id: Str, timing: Timing) -> List<Time?> {
+  claim if succeeds { result == times_of(run, id, timing) }
+  claim if succeeds {
+    every i, segment in run.segments {
+      (result[i] is none) == (written_in(segment, id, timing).size == 0)
+    }
+  }
+
   var times = List<Time?>()
   for segment in run.segments {
     times.push(read_time(segment.time(id, timing), () => :time(segment.name, id)))
@@ -96,6 +128,8 @@ fn read_times(run: Run, id: Str, timing: Timing) -> List<Time?> {
 }
 
 fn timer_at_end(run: Run, entry: splits_file.Attempt) -> Time? {
+  claim if succeeds { result == timer_of(run, entry) }
+
   if entry.started.is_empty() or entry.ended.is_empty() { return none }
   started = clock.parse_date(entry.started) else fail Invalid.bad_date(entry.id, entry.started)
   ended = clock.parse_date(entry.ended) else fail Invalid.bad_date(entry.id, entry.ended)

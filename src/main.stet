@@ -47,6 +47,9 @@ fn option_frames(option: Literal, length: Length, fps: FrameRate) -> Frames {
 data Input { sections: List<Section>, goal: Goal, summary: Text = "" }
 
 fn read_input(options: Options) -> Input {
+  claim before livesplit.history(_, _, raced, _) { (raced == :game) == options.game_time }
+  claim before livesplit.personal_best(_, raced, _) { (raced == :game) == options.game_time }
+
   fps = options.fps
   given_target = options.target.map(length => option_frames("--target", length, fps))
   restart_delay = option_frames("--restart", options.restart, fps)

@@ -11,7 +11,7 @@ spec fn is_split(split: Time?, times: [Time?], section: Int) -> Bool {
 }
 
 // Whether `splits` has the exact total wherever there's a time, and ends at the last time.
-spec fn are_totals_of(splits: [Time?], times: [Time?]) -> Bool {
+pub spec fn are_totals_of(splits: [Time?], times: [Time?]) -> Bool {
   splits.size <= times.size
     and (splits.size == 0 or times[splits.size - 1] is not none)
     and (every i in 0..splits.size { is_split(splits[i], times, i) })
@@ -20,7 +20,7 @@ spec fn are_totals_of(splits: [Time?], times: [Time?]) -> Bool {
 
 // Whether `stop` is in the section after the last time, and its stay is the rest of the timer's
 // time.
-spec fn is_stop_of(stop: Stop, times: [Time?], timer: Time) -> Bool {
+pub spec fn is_stop_of(stop: Stop, times: [Time?], timer: Int) -> Bool {
   stop.section <= times.size
     and (stop.section == 0 or times[stop.section - 1] is not none)
     and (every i in stop.section..times.size { times[i] is none })

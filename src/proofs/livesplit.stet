@@ -1,0 +1,55 @@
+// What's taken from each of a file's two clocks.
+part of livesplit
+
+spec fn reading(readings: Readings, timing: Timing) -> Str {
+  if timing == :game { readings.game } else { readings.real }
+}
+
+spec fn time_of(written: Str) -> Time? {
+  if written.size == 0 { none } else { clock.parse_span(written) }
+}
+
+// An attempt's time in a segment, on one clock. The other clock plays no part.
+spec fn written_in(segment: Segment, id: Str, timing: Timing) -> Str {
+  if segment.times.get(id) is some(readings) { reading(readings, timing) } else { "" }
+}
+
+spec fn times_of(run: Run, id: Str, timing: Timing) -> [Time?] {
+  run.segments.map(segment => time_of(written_in(segment, id, timing)))
+}
+
+// The real time when the attempt ended, if it has both dates.
+spec fn timer_of(run: Run, entry: splits_file.Attempt) -> Int? {
+  if entry.started.size == 0 or entry.ended.size == 0 { return none }
+  started = clock.parse_date(entry.started) else return none
+  ended = clock.parse_date(entry.ended) else return none
+  ended - started + (time_of(run.offset) else 0) - (time_of(entry.pause) else 0)
+}
+
+// Whether the splits are on the clock that's raced, and the stop is by the real clock.
+spec fn is_read_from(
+  attempt: Attempt,
+  run: Run,
+  entry: splits_file.Attempt,
+  timing: Timing,
+) -> Bool {
+  attempts.are_totals_of(attempt.splits, times_of(run, entry.id, timing))
+    and is_stop_in(attempt.stop, run, entry, attempt.splits.size)
+}
+
+// A stop comes after all the splits, so no attempt both finishes and fails a section. There's none
+// only if a date is missing, the run was finished or its last split has no real time.
+spec fn is_stop_in(stop: Stop?, run: Run, entry: splits_file.Attempt, split_count: Int) -> Bool {
+  count = run.segments.size
+  match stop {
+    some(found) => split_count <= found.section < count
+      and timer_of(run, entry) is some(timer)
+      and attempts.is_stop_of(found, times_of(run, entry.id, :real), timer)
+    none => timer_of(run, entry) is none
+      or count == 0
+      or written_in(run.segments[count - 1], entry.id, :real).size > 0
+      or split_count > 0 and every i in split_count - 1..count {
+        written_in(run.segments[i], entry.id, :real).size == 0
+      }
+  }
+}
