@@ -33,7 +33,7 @@ A line that starts with `#` is skipped, so don't start a name with one. The targ
 A route of 30 sections with 200 times each takes about 3 seconds, and one of 50 with 500 each about 25. Time and memory grow with the frames between your sum of best and the target. NOTES.md says what the advice assumes, and src/planner.stet explains the method.
 
 ## Reading a LiveSplit file
-With `--livesplit`, the times come from the attempts in your splits file, by real time. The target is your Personal Best, unless you give `--target`. If you've improved, `--last 200` keeps only your last 200 attempts.
+With `--livesplit`, the times come from the attempts in your splits file, by real time unless you give `--game-time`. The target is your Personal Best, unless you give `--target`. If you've improved, `--last 200` keeps only your last 200 attempts.
 
     $ tmp/when-to-reset examples/castle.lss --livesplit --restart 0:15
     Attempts: 4. Finishes: 6. Failures: 1. Target: 14580 (4:03.000).
@@ -58,6 +58,26 @@ Time that spans a skipped split is no section's finish. An attempt that ended un
 
 A file of 5,000 attempts and 30 sections takes about 0.2 seconds longer than its times do in a plain file.
 
+## Racing by game time
+If your leaderboard leaves out loads, add `--game-time`. Your finishes and Personal Best then come from the file's game times, and `--target` and the cutoffs are on that clock. A split with no game time gives no finish, as if it had been skipped.
+
+    $ tmp/when-to-reset examples/castle.lss --livesplit --game-time --restart 0:15
+    Attempts: 4. Finishes: 6. Failures: 1. Target: 13740 (3:49.000, game time).
+
+    Continue if the run's total frames are at or under the cutoff. Otherwise reset.
+
+    Checkpoint         Cutoff     Timer  Behind best
+    1. Forest            5219  1:26.983         +149
+    2. Mines (finish)   13739  3:48.983         +149
+
+    Expected play: 0.43 hours (92760.0 frames), over 12.0 attempts.
+    Practice: 1. Forest. If 1 try in 10 there became your best time,
+    expected play would fall to 0.35 hours (75313.8 frames).
+
+**The real hours will be longer,** since nothing is added to the expected play for loads. In this file they add about 7% to each finish, and the 0.43 hours leave that out.
+
+LiveSplit keeps no game time for a reset, so resets still go by real time. Attempt 2 was reset 2 seconds after Forest, and its 7 seconds of loading in Forest don't make that a failure in Mines. A failure's length includes any loads in the section that it failed, and is capped at your slowest finish there in game time.
+
 ## What's proved
 The proofs of the advice start from the sections as they were read, and stop at the numbers that are handed over to be printed. They don't rule out a panic. src/strategies.stet defines a way of resetting and its expected play.
 
@@ -72,11 +92,13 @@ These hold if Go's curves and distributions have the values that src/curves.stet
 - The expected play and the chance of a win are exactly those of the printed cutoffs. That chance is above 0, with or without practice, so it's safe to divide by.
 - While you keep the printed cutoffs, no section would repay practice more than the one that's named. Its figure is exact, and is less than your expected play. None is named only if none would save time. With new cutoffs another section may do better.
 
-The proofs about a LiveSplit file start from each attempt's exact times, and what its timer showed when it was reset. Finding those in the file is only tested, and so is which files are refused. For one that's accepted:
-- Each section has exactly the finishes and capped failures that src/proofs/attempts.stet defines, and rounding takes the nearest frame, halves up.
+The proofs about a LiveSplit file start from the text of its times and dates. Finding that text in the XML and turning it into numbers are only tested, and so is which files are refused. For one that's accepted:
+- With `--game-time`, the finishes and the Personal Best are worked out from game times alone, so they hold no loading that LiveSplit left out. Without it, the finishes, the failures and the Personal Best use no game time.
+- On either clock, where an attempt stopped and how long it stayed come from its real times and dates. No attempt both finishes and fails a section.
+- Each section has exactly the finishes and capped failures that src/proofs/attempts.stet and src/proofs/livesplit.stet define for the kept attempts, and rounding takes the nearest frame, halves up.
 - An attempt's finishes, if all are counted, add up to its own rounded time. So repeating them never beats that time, at any frame rate. The Personal Best is taken from the file, and isn't checked against its attempt.
 - There's no finish in a section whose split was skipped, or in the one after it. Each finish is within a frame of its own section's rounded time.
-- An attempt that's reset less than 5 seconds after its last time fails no section.
+- An attempt that's reset less than 5 seconds after its last real time fails no section, however long its earlier loads were.
 
 ## What's checked as it runs
 A check that fails stops the program with exit code 101, before any advice is printed.
@@ -87,8 +109,8 @@ A check that fails stops the program with exit code 101, before any advice is pr
 ## What's only tested
 - Go's curves and distributions, against plain versions of the definitions that the proofs use, and that calls to Go return.
 - Reading the times and the options, and the exit codes.
-- Reading a LiveSplit file's XML, times, dates and Personal Best, keeping the last attempts, and working out what the timer showed at a reset. test/livesplit.py compares 300 drawn files with a separate exact model, and times one of 5,000 attempts. test/malformed_xml.py checks 1,000 damaged ones against Python's XML parser.
-- Printing the advice, which includes the Timer and Behind best columns, the hours, the number of attempts, the rounding of each, and the line of counts for a LiveSplit file.
+- Reading a LiveSplit file's XML, times and dates, and that a bad game time is ignored without `--game-time`. On each clock, test/livesplit.py compares 300 drawn files with a separate exact model, and times one of 5,000 attempts. test/malformed_xml.py checks 1,000 damaged ones against Python's XML parser.
+- Printing the advice, which includes the Timer and Behind best columns, the hours, the number of attempts, the rounding of each, and a LiveSplit file's first line, with its counts and its clock.
 - That of sections where practice helps equally, the earliest is named.
 - That running time keeps in step with the number of tries and their spread (test/growth.py). It grows faster with the number of sections.
 

@@ -592,3 +592,24 @@ test "README's example of giving up runs as it says" with scenarios {
     expect sooner.contains("Failures: 0.") and sooner.contains("Expected play: 0.33 hours")
   })
 }
+
+test "README's example of game time runs as it says" with scenarios {
+  with_tool(() => {
+    options = "--game-time --restart 0:15"
+    printed = run_livesplit(castle, options).stdout
+    shown = readme.replace("\n    ", "\n")
+    expect shown.contains("examples/castle.lss --livesplit {options}\n{printed}\n")
+  })
+}
+
+test "skipping a split and then resetting fails the skipped section" with scenarios {
+  // Attempt 2 skips Cave's split, which leaves an empty time, and is reset after 9 seconds.
+  file = with_attempt("", "", "00:00:09")
+  options = "--target 99 --restart 3 --fps 1"
+  (flag, finish) = each(("", 30), ("--game-time", 20))
+  with_tool(() => {
+    advice = run_livesplit(file, "{options} {flag}").stdout.cut_text("\n\n").1
+    plain = run_command("- {options}", input: "1. Cave: {finish} x9\n2. Boss: {finish}")
+    expect plain.exit_code == 0 and advice == plain.stdout
+  })
+}
