@@ -74,7 +74,7 @@ If your leaderboard leaves out loads, add `--game-time`. Your finishes and Perso
     Practice: 1. Forest. If 1 try in 10 there became your best time,
     expected play would fall to 0.35 hours (75313.8 frames).
 
-**The real hours will be longer,** since nothing is added to the expected play for loads. In this file they add about 7% to each finish, and the 0.43 hours leave that out.
+**The real hours will be longer,** since nothing is added to the expected play for loads. In this file they add about 7% to the finishes, and the 0.43 hours leave that out.
 
 LiveSplit keeps no game time for a reset, so resets still go by real time. Attempt 2 was reset 2 seconds after Forest, and its 7 seconds of loading in Forest don't make that a failure in Mines. A failure's length includes any loads in the section that it failed, and is capped at your slowest finish there in game time.
 
