@@ -79,26 +79,28 @@ If your leaderboard leaves out loads, add `--game-time`. Your finishes and Perso
 LiveSplit keeps no game time for a reset, so resets still go by real time. Attempt 2 was reset 2 seconds after Forest, and its 7 seconds of loading in Forest don't make that a failure in Mines. A failure's length includes any loads in the section that it failed, and is capped at your slowest finish there in game time.
 
 ## What's proved
-The proofs of the advice start from the sections as they were read, and stop at the numbers that are handed over to be printed. They don't rule out a panic. src/strategies.stet defines a way of resetting and its expected play.
+The proofs of the advice start from the sections as they were read, and stop at the numbers that are handed over to be printed. They don't rule out a panic. They take sections to be independent, and each counted try to be equally likely, as src/strategies.stet defines.
+
+**Nothing proves that the counted tries are a fair picture of your play.** Attempts from before you set up game time, or added a split, keep their failures but lose finishes. That can make the expected play many times too long, and change the advice. Leave them out with `--last`.
 
 These hold whatever Go answers:
-- A target is called unbeatable exactly when no choice of recorded times is under it. A tie isn't enough. The reason that's given is true: it's your sum of best, or a section that you never finished.
+- A target is called unbeatable exactly when no choice of counted finishes adds up to less. A tie isn't enough. The reason that's given is true: it's your sum of best, or a section with no counted finish.
 - From every cutoff, your best times would still beat the target, and the cutoff at the finish is under it.
 - No cutoff resets a run that has matched your best times.
 
-These hold if Go's curves and distributions have the values that src/curves.stet defines. That they do is only tested.
-- At every checkpoint and every time, you're told to continue exactly when that's at least as good as resetting. So if you're told to continue at some time, you are at any faster one, and rounding plays no part.
+These hold if Go works out its tables of chances and play correctly, as src/curves.stet defines them. That it does is only tested.
+- At every checkpoint and every time, you're told to continue exactly when that's at least as good as resetting. So if you're told to continue at some time, you are at any faster one. Once times are frames, rounding plays no part in that.
 - No way of resetting at checkpoints has less expected play, even one that looks at each section's time and not just the total.
 - The expected play and the chance of a win are exactly those of the printed cutoffs. That chance is above 0, with or without practice, so it's safe to divide by.
 - While you keep the printed cutoffs, no section would repay practice more than the one that's named. Its figure is exact, and is less than your expected play. None is named only if none would save time. With new cutoffs another section may do better.
 
-The proofs about a LiveSplit file start from the text of its times and dates. Finding that text in the XML and turning it into numbers are only tested, and so is which files are refused. For one that's accepted:
+The proofs about a LiveSplit file start from the text of its times and dates. Finding that text in the XML, turning it into numbers and refusing bad files are only tested. So is passing on `--last` and `--fps`, and handing the sections and the target to the planner. For a file that's accepted:
 - With `--game-time`, the finishes and the Personal Best are worked out from game times alone, so they hold no loading that LiveSplit left out. Without it, the finishes, the failures and the Personal Best use no game time.
-- On either clock, where an attempt stopped and how long it stayed come from its real times and dates. No attempt both finishes and fails a section.
-- Each section has exactly the finishes and capped failures that src/proofs/attempts.stet and src/proofs/livesplit.stet define for the kept attempts, and rounding takes the nearest frame, halves up.
+- On either clock, where an attempt stopped and how long it stayed come from its real times and dates. No attempt both finishes and fails the same section.
+- Each section gets exactly the finishes and failures of the kept attempts. A finish is the difference between two running totals, each rounded to the nearest frame, halves up, and has to be at least 1 frame. A failure is a stay of 5 seconds or more, capped at the section's slowest finish.
 - An attempt's finishes, if all are counted, add up to its own rounded time. So repeating them never beats that time, at any frame rate. The Personal Best is taken from the file, and isn't checked against its attempt.
 - There's no finish in a section whose split was skipped, or in the one after it. Each finish is within a frame of its own section's rounded time.
-- An attempt that's reset less than 5 seconds after its last real time fails no section, however long its earlier loads were.
+- An attempt that's reset less than 5 seconds after its last real time fails no section, however long its earlier loads were. That goes by the file's dates, which are in whole seconds.
 
 ## What's checked as it runs
 A check that fails stops the program with exit code 101, before any advice is printed.
