@@ -1,10 +1,7 @@
 # Notes
 
 ## Open questions
-The game time ticket leaves these open. Each has the answer that the program uses today.
-
-- **Do loads count in a failure?** Yes. LiveSplit keeps no game time for a reset, so the stay in the section where an attempt stopped is real time, as are the 5 seconds. Its cap is the slowest finish in game time.
-- **What if an attempt's last time has a `GameTime` but no `RealTime`?** With `--game-time`, it's no failure, as when a date is missing. Its stay can't be worked out, and going by its last real time would fail a section that it finished.
+None.
 
 ## Rules that must always hold
 1. Tying my target never counts as beating it.
@@ -46,6 +43,7 @@ The game time ticket leaves these open. Each has the answer that the program use
 - A finish is the difference between an attempt's rounded running totals. It isn't counted after a skipped split, or if it's under 1 frame. A section with no finish is reported as never finished.
 - An attempt with no time in the last section stopped in the section after its last time. Its stay there is `ended` - `started` + `Offset` - `PauseTime` - its exact total. Under 5 seconds, or with a date missing, that's no try. Otherwise it's a failure, rounded, and capped at the section's slowest counted finish, if it has one.
 - Where an attempt stopped and how long it stayed go by its real times, even with `--game-time`. So one with no game times can still fail a section.
+- With `--game-time`, an attempt whose last time has a `GameTime` but no `RealTime` gives no failure, since its stay can't be worked out.
 - `--game-time` is refused without `--livesplit`, or if no kept attempt has a game time in any section. That's reported before a missing target.
 - The target defaults to the last section's Personal Best, whatever `--last` is. One that rounds to under 0 frames is refused.
 - A clock time is too large beyond LiveSplit's own limit, which is 10675199.02:48:05.4775807, or about 29,000 years. A file's times are exact to 18 decimals, and a finer one is refused.
