@@ -613,3 +613,75 @@ test "skipping a split and then resetting fails the skipped section" with scenar
     expect plain.exit_code == 0 and advice == plain.stdout
   })
 }
+
+const late_game_time: Str = embed "samples/late_game_time.lss"
+
+test "attempts from before game time was set up add no failures" with scenarios {
+  stdout = """
+    Attempts: 13. Finishes: 5. Failures: 2. Target: 7260 (2:01.000, game time).
+
+    Continue if the run's total frames are at or under the cutoff. Otherwise reset.
+
+    Checkpoint         Cutoff     Timer  Behind best
+    1. Forest            3659  1:00.983          +59
+    2. Mines (finish)    7259  2:00.983          +59
+
+    Expected play: 0.05 hours (10800.0 frames), over 2.0 attempts.
+    Practice: 2. Mines. If 1 try in 10 there became your best time,
+    expected play would fall to 0.05 hours (10371.4 frames).
+
+    """
+
+  with_tool(() => {
+    expect run_livesplit(late_game_time, "--game-time --restart 0 --target 2:01")
+      == CommandResult { stdout }
+  })
+}
+
+const added_split: Str = embed "samples/added_split.lss"
+
+test "attempts from before a split was added add no failures beside it" with scenarios {
+  stdout = """
+    Attempts: 11. Finishes: 12. Failures: 4. Target: 10860 (3:01.000).
+
+    Continue if the run's total frames are at or under the cutoff. Otherwise reset.
+
+    Checkpoint         Cutoff     Timer  Behind best
+    1. Forest            3659  1:00.983          +59
+    2. Mines             7259  2:00.983          +59
+    3. Tower (finish)   10859  3:00.983          +59
+
+    Expected play: 0.08 hours (17900.0 frames), over 2.5 attempts.
+    Practice: 2. Mines. If 1 try in 10 there became your best time,
+    expected play would fall to 0.08 hours (17189.1 frames).
+
+    """
+
+  with_tool(() => {
+    expect run_livesplit(added_split, "--restart 0 --target 3:01") == CommandResult { stdout }
+  })
+}
+
+const patchy_game_time: Str = embed "samples/patchy_game_time.lss"
+
+test "a failure goes by the nearest kept attempt that passed its section" with scenarios {
+  stdout = """
+    Attempts: 9. Finishes: 5. Failures: 4. Target: 7200 (2:00.000, game time).
+
+    Continue if the run's total frames are at or under the cutoff. Otherwise reset.
+
+    Checkpoint         Cutoff     Timer  Behind best
+    1. Forest            3599  0:59.983          +59
+    2. Mines (finish)    7199  1:59.983          +59
+
+    Expected play: 0.36 hours (77760.0 frames), over 20.0 attempts.
+    Practice: 1. Forest. If 1 try in 10 there became your best time,
+    expected play would fall to 0.27 hours (59245.7 frames).
+
+    """
+
+  with_tool(() => {
+    expect run_livesplit(patchy_game_time, "--game-time --restart 0:10 --target 2:00 --last 9")
+      == CommandResult { stdout }
+  })
+}
