@@ -9,6 +9,7 @@ pub data Attempt {
   // The exact total at the end of each section, up to the last that has a time. A split that was
   // skipped has none.
   splits: List<Time?>,
+  passed: Size,        // how many sections it got past, which may be more than it has splits for
   stop: Stop? = none,  // if it was reset, and it's known when
 }
 
@@ -112,9 +113,8 @@ fn count_tries(
 
   slowest = finishes.max()
   for done, attempt in attempts {
-    invariant failures == attempts[..done]
-      .flat_map(each => each.stays_in(index, fps))
-      .map(stay => capped(stay, finishes))
+    invariant failures
+      == counted_stays(attempts, done, index, fps).map(stay => capped(stay, finishes))
 
     stay = attempt.failure(index, fps) else continue
     frames = if slowest is some(cap) { min(stay, cap) } else { stay }  // Timers get left running.

@@ -2,9 +2,11 @@ const ms = clock.second / 1000
 
 fn attempt(times_in_ms: [Int?], stopped_at: Time? = none) -> Attempt {
   times: List<Time?> = times_in_ms.map(time => time.map(n => ms * n))
+  splits = running_totals(times)
   Attempt {
     id: "1",
-    splits: running_totals(times),
+    splits,
+    passed: splits.size,
     stop: stopped_at.map(timer => find_stop(times, timer)),
   }
 }

@@ -85,7 +85,8 @@ fn read_attempt(run: Run, entry: splits_file.Attempt, timing: Timing) -> Attempt
   claim if succeeds { is_read_from(result, run, entry, timing) }
 
   splits = attempts.running_totals(read_times(run, entry.id, timing))
-  Attempt { id: entry.id, splits, stop: read_stop(run, entry, splits.size) }
+  passed = max(splits.size, sections_timed(run, entry.id, :real))
+  Attempt { id: entry.id, splits, passed, stop: read_stop(run, entry, splits.size) }
 }
 
 // A reset is only dated by the real clock, so it goes by the real times, whichever clock is raced.

@@ -3,6 +3,7 @@
 program says the same for both, by real time and by game time. The largest also has to take little
 longer than its plain file.
 """
+import itertools
 import math
 import os
 import random
@@ -67,28 +68,47 @@ def nearest(number):
     return math.floor(number + Fraction(1, 2))
 
 
+def reach(times):
+    """Returns how many sections there are up to the last time."""
+    return max((i + 1 for i, each in enumerate(times) if each is not None), default=0)
+
+
+def differences(times, fps):
+    """Returns the frames between rounded totals, by section, wherever both totals are known."""
+    found, total, rounded, reached = {}, 0, 0, 0
+    for i, seconds in enumerate(times):
+        if seconds is not None:
+            total += seconds
+            before, rounded = rounded, nearest(total * fps)
+            if reached == i:
+                found[i] = rounded - before
+            reached = i + 1
+
+    return found
+
+
 def tries(attempts, offset, fps, by_game):
     """Returns each section's finishes, and each section's failures."""
     count = len(attempts[0].times)
-    finishes, stays = [[] for _ in range(count)], [[] for _ in range(count)]
-    for attempt in attempts:
-        total, rounded, reached = 0, 0, 0
-        for i, seconds in enumerate(attempt.game_times if by_game else attempt.times):
-            if seconds is not None:
-                total += seconds
-                before, rounded = rounded, nearest(total * fps)
-                if reached == i and rounded - before >= 1:
-                    finishes[i].append(rounded - before)
-                reached = i + 1
+    raced = [attempt.game_times if by_game else attempt.times for attempt in attempts]
+    frames = [differences(times, fps) for times in raced]
+    finishes = [[each[i] for each in frames if each.get(i, 0) >= 1] for i in range(count)]
+    passed = [max(reach(attempt.times), reach(times)) for attempt, times in zip(attempts, raced)]
 
-        stopped_in = max((i + 1 for i in range(count) if attempt.times[i] is not None), default=0)
-        if reached <= stopped_in < count and attempt.lasted is not None:
-            stay = attempt.lasted + offset - attempt.pause - sum(filter(None, attempt.times))
-            if stay >= 5:
-                stays[stopped_in].append(nearest(stay * fps))
+    failures = [[] for _ in range(count)]
+    for at, attempt in enumerate(attempts):
+        section = reach(attempt.times)
+        if section == count or passed[at] > section or attempt.lasted is None:
+            continue
 
-    caps = [max(section, default=math.inf) for section in finishes]
-    return finishes, [[min(stay, cap) for stay in each] for each, cap in zip(stays, caps)]
+        others = itertools.chain(reversed(range(at)), range(at + 1, len(attempts)))
+        passer = next((other for other in others if passed[other] > section), None)
+        stay = attempt.lasted + offset - attempt.pause - sum(filter(None, attempt.times))
+        if stay >= 5 and (passer is None or frames[passer].get(section, 0) >= 1):
+            cap = max(finishes[section], default=math.inf)
+            failures[section].append(min(nearest(stay * fps), cap))
+
+    return finishes, failures
 
 
 def run(*arguments):

@@ -47,14 +47,30 @@ spec fn Attempt.stays_in(self, section: Int, fps: FrameRate) -> [Int] {
   [rounded(stop.stay, fps)]
 }
 
+// Whether a failure of the attempt at `at` counts. That goes by the nearest earlier attempt that
+// passed the section, or else the first that did.
+spec fn is_counted(attempts: [Attempt], at: Int, section: Int, fps: FrameRate) -> Bool {
+  if not 0 <= at <= attempts.size { return false }
+  earlier = attempts[..at].find_last_where(each => each.passed > section)
+  nearest = (earlier else attempts.find_where(each => each.passed > section)) else return true
+  attempts[nearest].finishes_in(section, fps).size > 0
+}
+
+// The failures that count, of the first `count` attempts.
+spec fn counted_stays(attempts: [Attempt], count: Int, section: Int, fps: FrameRate) -> [Int] {
+  if not 0 < count <= attempts.size { return [] }
+  earlier = counted_stays(attempts, count - 1, section, fps)
+  if not is_counted(attempts, count - 1, section, fps) { return earlier }
+  earlier + attempts[count - 1].stays_in(section, fps)
+}
+
 spec fn capped(stay: Int, finishes: [FinishTime]) -> Int {
   if finishes.max() is some(slowest) and slowest < stay { slowest } else { stay }
 }
 
 spec fn has_tries_of(section: Section, index: Int, attempts: [Attempt], fps: FrameRate) -> Bool {
   section.finishes == attempts.flat_map(attempt => attempt.finishes_in(index, fps))
-    and section.failures == attempts
-      .flat_map(attempt => attempt.stays_in(index, fps))
+    and section.failures == counted_stays(attempts, attempts.size, index, fps)
       .map(stay => capped(stay, section.finishes))
 }
 
@@ -125,4 +141,18 @@ pub proof fn resetting_is_no_failure(
   require attempt.stop is not some(stop) or is_stop_of(stop, real_times, timer)
   require timer < total_of(real_times) + 5 * clock.second
   claim every section: Int { attempt.stays_in(section, fps).size == 0 }
+}
+
+// The attempts from before game time was set up, or a split was added, add no failures to a section
+// that some of them passed and none has a finish in, whatever the later attempts did.
+pub proof fn lost_finishes_add_no_failures(
+  attempts: [Attempt],
+  older: Int,
+  section: Int,
+  fps: FrameRate,
+) {
+  require 0 <= older <= attempts.size
+  require any i in 0..older { attempts[i].passed > section }
+  require every i in 0..older { attempts[i].finishes_in(section, fps).size == 0 }
+  claim every i in 0..older { not is_counted(attempts, i, section, fps) }
 }

@@ -34,7 +34,19 @@ spec fn is_read_from(
   timing: Timing,
 ) -> Bool {
   attempts.are_totals_of(attempt.splits, times_of(run, entry.id, timing))
+    and is_passed_in(attempt.passed, run, entry.id, timing)
     and is_stop_in(attempt.stop, run, entry, attempt.splits.size)
+}
+
+// Whether the attempt's last time, real or on the clock that's raced, ends that many sections.
+spec fn is_passed_in(passed: Int, run: Run, id: Str, timing: Timing) -> Bool {
+  0 <= passed <= run.segments.size
+    and (passed == 0 or has_time(run.segments[passed - 1], id, timing))
+    and every i in passed..run.segments.size { not has_time(run.segments[i], id, timing) }
+}
+
+spec fn has_time(segment: Segment, id: Str, timing: Timing) -> Bool {
+  written_in(segment, id, :real).size > 0 or written_in(segment, id, timing).size > 0
 }
 
 // A stop comes after all the splits, so no attempt both finishes and fails a section. There's none
