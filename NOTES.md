@@ -16,6 +16,7 @@ None.
 10. Resetting at a checkpoint never counts as failing the next section.
 11. With `--game-time`, loading never counts toward a finish or my Personal Best.
 12. Without it, no answer depends on the file's game times.
+13. Attempts from before I set up game time, or added a split, never add failures to a section that lost their finishes.
 
 ## Other rules
 - Practice turns one try in ten, taken evenly from finishes and failures, into the section's best recorded time. So a section that's slow but steady gains nothing.
@@ -42,7 +43,8 @@ None.
 - A time counts only if its id is that of a kept attempt: one of the file's last N with `--last N`, and otherwise any. Ids are compared as they're written. An attempt with no id has no times.
 - A finish is the difference between an attempt's rounded running totals. It isn't counted after a skipped split, or if it's under 1 frame. A section with no finish is reported as never finished.
 - An attempt with no time in the last section stopped in the section after its last time. Its stay there is `ended` - `started` + `Offset` - `PauseTime` - its exact total. Under 5 seconds, or with a date missing, that's no try. Otherwise it's a failure, rounded, and capped at the section's slowest counted finish, if it has one.
-- Where an attempt stopped and how long it stayed go by its real times, even with `--game-time`. So one with no game times can still fail a section.
+- Where an attempt stopped and how long it stayed go by its real times, even with `--game-time`. So one with no game times can still fail a section, if the next rule lets it.
+- An attempt passed a section if it has a time there or later, in real time or on the clock that's raced. A failure goes by the nearest earlier kept attempt that passed its section, or else the nearest later one, in the file's order. If that attempt gave no finish there, for any reason, the failure isn't counted. If none passed, it counts.
 - With `--game-time`, an attempt whose last time has a `GameTime` but no `RealTime` gives no failure, since its stay can't be worked out.
 - `--game-time` is refused without `--livesplit`, or if no kept attempt has a game time in any section. That's reported before a missing target.
 - The target defaults to the last section's Personal Best, whatever `--last` is. One that rounds to under 0 frames is refused.

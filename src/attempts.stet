@@ -111,15 +111,23 @@ fn count_tries(
     finishes.push(FinishTime(frames))
   }
 
+  // A failure only counts where a finish would have, or the section would look deadly. The nearest
+  // earlier attempt that passed it shows that, and until there is one, the first that did.
+  var is_timed = attempts.find_where(each => each.passed > index) is not some(first)
+    or attempts[first].finish(index, fps) is not none
   slowest = finishes.max()
   for done, attempt in attempts {
+    invariant is_timed == is_counted(attempts, done, index, fps)
     invariant failures
       == counted_stays(attempts, done, index, fps).map(stay => capped(stay, finishes))
 
-    stay = attempt.failure(index, fps) else continue
-    frames = if slowest is some(cap) { min(stay, cap) } else { stay }  // Timers get left running.
-    add_up(edit total_frames, frames, name, attempt)
-    failures.push(Frames(frames))
+    if is_timed and attempt.failure(index, fps) is some(stay) {
+      frames = if slowest is some(cap) { min(stay, cap) } else { stay }  // Timers get left running.
+      add_up(edit total_frames, frames, name, attempt)
+      failures.push(Frames(frames))
+    }
+
+    if attempt.passed > index { is_timed = attempt.finish(index, fps) is not none }
   }
 
   Section { name, finishes, failures }

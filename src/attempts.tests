@@ -59,3 +59,20 @@ test "a failure is capped at the slowest finish, if there is one" {
   expect failures([10_000], 900_000 * ms) == [[], [200], []]
   expect failures([10_000, 10_000], 900_000 * ms) == [[], [], [8800]]
 }
+
+test "a skipped split hides later failures beside it, until each section is next finished" {
+  (whole, skipping) = (attempt([20_000, 20_000, 20_000]), attempt([none, 40_000, 20_000]))
+  in_a = attempt([], 6000 * ms)
+  in_b = attempt([20_000], 27_000 * ms)
+  in_c = attempt([20_000, 20_000], 48_000 * ms)
+  history = [whole, skipping, in_a, in_b, in_a, in_b, in_c, in_b]
+  expect sections(["A", "B", "C"], history, 1).map(section => section.failures) == [[6], [7], [8]]
+}
+
+test "a failure before anything passed goes by the first attempt that did, and counts if none did" {
+  (whole, skipping) = (attempt([20_000, 20_000]), attempt([none, 40_000]))
+  failing = attempt([], 6000 * ms)
+  expect sections(["A", "B"], [failing, whole, skipping], 1)[0].failures == [6]
+  expect sections(["A", "B"], [failing, skipping, whole], 1)[0].failures == []
+  expect sections(["A", "B"], [failing], 1)[0].failures == [6]
+}
