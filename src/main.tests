@@ -685,3 +685,26 @@ test "a failure goes by the nearest kept attempt that passed its section" with s
       == CommandResult { stdout }
   })
 }
+
+const deleted_times: Str = embed "samples/deleted_times.lss"
+
+test "deleting a time adds no failure" with scenarios {
+  stdout = """
+    Attempts: 4. Finishes: 8. Failures: 0. Target: 10860 (3:01.000).
+
+    Continue if the run's total frames are at or under the cutoff. Otherwise reset.
+
+    Checkpoint         Cutoff     Timer  Behind best
+    1. Forest            3659  1:00.983          +59
+    2. Mines             7259  2:00.983          +59
+    3. Tower (finish)   10859  3:00.983          +59
+
+    Expected play: 0.05 hours (10800.0 frames), over 1.0 attempts.
+    Practice: no section would save any time.
+
+    """
+
+  with_tool(() => {
+    expect run_livesplit(deleted_times, "--restart 0 --target 3:01") == CommandResult { stdout }
+  })
+}
