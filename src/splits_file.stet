@@ -7,7 +7,14 @@ import ./times_file
 import ./xml_reader { Reader }
 
 pub data Run { offset: Text = "", attempts: List<Attempt> = [], segments: List<Segment> = [] }
-pub data Attempt { id: Text, started: Text, ended: Text, pause: Text }
+
+pub data Attempt {
+  id: Text,
+  started: Text,
+  ended: Text,
+  pause: Text = "",
+  real_time: Text = "",  // for the whole run, if it was finished
+}
 
 pub data Segment {
   name: Text,  // with its position, as in `2. Mines`
@@ -83,12 +90,22 @@ fn read_document(text: Str) -> Run {
 }
 
 fn read_attempt(edit reader: Reader) -> Attempt {
-  Attempt {
+  var attempt = Attempt {
     id: attribute(reader, "id"),
     started: attribute(reader, "started"),
     ended: attribute(reader, "ended"),
-    pause: child_text(edit reader, "PauseTime"),
   }
+
+  depth = reader.depth()
+  while reader.next_child(depth) {
+    match reader.name() {
+      "PauseTime" => attempt.pause = trimmed_text(edit reader)
+      "RealTime" => attempt.real_time = trimmed_text(edit reader)
+      else => {}
+    }
+  }
+
+  attempt
 }
 
 fn read_segment(edit reader: Reader, position: Int) -> Segment {
@@ -140,13 +157,6 @@ fn next_child(edit reader: Reader, depth: Size, name: Str) -> Bool {
   }
 
   false
-}
-
-fn child_text(edit reader: Reader, name: Str) -> Text {
-  var text = ""
-  depth = reader.depth()
-  while next_child(edit reader, depth, name) { text = trimmed_text(edit reader) }
-  text
 }
 
 fn trimmed_text(edit reader: Reader) -> Text { reader.inner_text().trim() }

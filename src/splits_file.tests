@@ -24,7 +24,9 @@ test "only the parts that may be needed are picked out, in any order" {
         <Segment />
       </Segments>
       <AttemptHistory>
-        <Attempt id="1" started="then" ended="now"><PauseTime>00:00:03</PauseTime></Attempt>
+        <Attempt id="1" started="then" ended="now">
+          <PauseTime>00:00:03</PauseTime><RealTime> long </RealTime><GameTime>short</GameTime>
+        </Attempt>
         <Attempt /><Attempt />
       </AttemptHistory>
       <Offset>-00:00:02</Offset>
@@ -32,6 +34,7 @@ test "only the parts that may be needed are picked out, in any order" {
     </Run>
     """
 
+  first = Attempt { id: "1", started: "then", ended: "now", pause: "00:00:03", real_time: "long" }
   blank = Attempt { id: "", started: "", ended: "", pause: "" }
   times = Map<Text, Readings>.of_pairs([
     ("1", Readings { real: "00:00:10", game: "00:00:08" }),
@@ -41,7 +44,7 @@ test "only the parts that may be needed are picked out, in any order" {
   personal_best = Readings { real: "soon", game: "sooner" }
   expect parse(text) == Run {
     offset: "-00:00:02",
-    attempts: [Attempt { id: "1", started: "then", ended: "now", pause: "00:00:03" }, blank, blank],
+    attempts: [first, blank, blank],
     segments: [
       Segment { name: "1. #1: Mines & <Tower>", personal_best, times },
       Segment { name: "2. ", personal_best: Readings {}, times: Map() },

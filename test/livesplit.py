@@ -24,6 +24,8 @@ class Attempt:
     game_times: list  # the same, without loads
     lasted: int  # from `started` to `ended`, or None if one is missing
     pause: Fraction
+    missing: set  # the sections where it has no Time at all, not even an empty one
+    finished: bool  # whether it has a RealTime of its own
 
 
 def span(seconds):
@@ -47,7 +49,9 @@ def splits_file(rng, attempts, offset, bests):
         if attempt.lasted is None:
             dates = rng.sample(dates, rng.randrange(2))
         pause = f"<PauseTime>{span(attempt.pause)}</PauseTime>" if attempt.pause else ""
-        lines.append(f'<Attempt id="{attempt.id}" {" ".join(dates)}>{pause}</Attempt>')
+        unfinished = rng.choice(["", "<RealTime />", both_clocks(None, 1)])
+        own = both_clocks(1, None) if attempt.finished else unfinished
+        lines.append(f'<Attempt id="{attempt.id}" {" ".join(dates)}>{own}{pause}</Attempt>')
 
     lines.append("</AttemptHistory><Segments>")
     for i in range(len(attempts[0].times)):
@@ -57,7 +61,7 @@ def splits_file(rng, attempts, offset, bests):
         for attempt in rng.sample(attempts, len(attempts)):
             if clocks := both_clocks(attempt.times[i], attempt.game_times[i]):
                 lines.append(f'<Time id="{attempt.id}">{clocks}</Time>')
-            elif rng.random() < 0.5:
+            elif i not in attempt.missing:
                 lines.append(f'<Time id="{attempt.id}" />')
         lines.append("</SegmentHistory></Segment>")
 
@@ -99,6 +103,8 @@ def tries(attempts, offset, fps, by_game):
     for at, attempt in enumerate(attempts):
         section = reach(attempt.times)
         if section == count or passed[at] > section or attempt.lasted is None:
+            continue
+        if attempt.finished or any(i < section for i in attempt.missing):
             continue
 
         others = itertools.chain(reversed(range(at)), range(at + 1, len(attempts)))
@@ -168,7 +174,10 @@ def odd_attempt(rng, id, count, offset):
         return None if real is None else real - seconds(0, 4)
 
     game_times = [*map(without_loads, times)] if rng.random() < 0.85 else [None] * count
-    return Attempt(id, times, game_times, lasted, pause)
+    untimed = [i for i in range(count) if times[i] is None and game_times[i] is None]
+    missing = {i for i in untimed if rng.random() < 0.5}
+    finished = reached == count and rng.random() < 0.7
+    return Attempt(id, times, game_times, lasted, pause, missing, finished)
 
 
 def check_odd_files(by_game):
@@ -195,7 +204,8 @@ def check_large_file(by_game):
         times = [60 + Fraction(int(10 * TICKS * rng.random() ** 3), TICKS) for _ in range(reached)]
         lasted = int(sum(times)) + rng.randrange(60)
         rest = [None] * (30 - reached)
-        attempts.append(Attempt(id, times + rest, [each - 4 for each in times] + rest, lasted, 0))
+        game_times, missing = [each - 4 for each in times] + rest, set(range(reached, 30))
+        attempts.append(Attempt(id, times + rest, game_times, lasted, 0, missing, reached == 30))
 
     # Other work on the machine can slow any one run, so it gets three chances.
     for _ in range(3):

@@ -49,19 +49,32 @@ spec fn has_time(segment: Segment, id: Str, timing: Timing) -> Bool {
   written_in(segment, id, :real).size > 0 or written_in(segment, id, timing).size > 0
 }
 
-// A stop comes after all the splits, so no attempt both finishes and fails a section. There's none
-// only if a date is missing, the run was finished or its last split has no real time.
+// A stop comes after all the splits, so no attempt both finishes and fails a section. The file has
+// to account for every section before it, so that no deleted time is taken for a stay. There's none
+// only if a date or such a time is missing, the run was finished or its last split has no real
+// time.
 spec fn is_stop_in(stop: Stop?, run: Run, entry: splits_file.Attempt, split_count: Int) -> Bool {
   count = run.segments.size
   match stop {
     some(found) => split_count <= found.section < count
+      and entry.real_time.size == 0
+      and (every i in 0..found.section { run.segments[i].times.has(entry.id) })
       and timer_of(run, entry) is some(timer)
       and attempts.is_stop_of(found, times_of(run, entry.id, :real), timer)
     none => timer_of(run, entry) is none
       or count == 0
+      or entry.real_time.size > 0
+      or has_deleted_time(run, entry.id)
       or written_in(run.segments[count - 1], entry.id, :real).size > 0
       or split_count > 0 and every i in split_count - 1..count {
         written_in(run.segments[i], entry.id, :real).size == 0
       }
+  }
+}
+
+spec fn has_deleted_time(run: Run, id: Str) -> Bool {
+  any later, segment in run.segments {
+    written_in(segment, id, :real).size > 0
+      and any i in 0..later { not run.segments[i].times.has(id) }
   }
 }
