@@ -43,6 +43,7 @@ None.
 - A time counts only if its id is that of a kept attempt: one of the file's last N with `--last N`, and otherwise any. Ids are compared as they're written. An attempt with no id has no times.
 - A finish is the difference between an attempt's rounded running totals. It isn't counted after a skipped split, or if it's under 1 frame. A section with no finish is reported as never finished.
 - An attempt with no time in the last section stopped in the section after its last time. Its stay there is `ended` - `started` + `Offset` - `PauseTime` - its exact total. Under 5 seconds, or with a date missing, that's no try. Otherwise it's a failure, rounded, and capped at the section's slowest counted finish, if it has one.
+- An attempt gives no failure if its own `RealTime` isn't empty, or if a section before its last real time has no `Time` at all for it. An empty `Time` is only a skipped split. For finishes, a missing one is too.
 - Where an attempt stopped and how long it stayed go by its real times, even with `--game-time`. So one with no game times can still fail a section, if the next rule lets it.
 - An attempt passed a section if it has a time there or later, in real time or on the clock that's raced. A failure goes by the nearest earlier kept attempt that passed its section, or else the nearest later one, in the file's order. If that attempt gave no finish there, for any reason, the failure isn't counted. If none passed, it counts.
 - With `--game-time`, an attempt whose last time has a `GameTime` but no `RealTime` gives no failure, since its stay can't be worked out.
@@ -50,4 +51,4 @@ None.
 - The target defaults to the last section's Personal Best, whatever `--last` is. One that rounds to under 0 frames is refused.
 - A clock time is too large beyond LiveSplit's own limit, which is 10675199.02:48:05.4775807, or about 29,000 years. A file's times are exact to 18 decimals, and a finer one is refused.
 - An empty time or date is the same as a missing one. In a time, the hours, minutes and seconds have two digits each, and a date is `MM/dd/yyyy HH:mm:ss`.
-- A time or date is only refused if it's needed. So a dropped attempt's may be anything, as may a finished attempt's dates, or the Personal Best when there's a `--target`. With `--game-time`, an attempt's real times are only needed to work out its stay. A repeated id is refused even if its attempt isn't kept.
+- A time or date is only refused if it's needed. So a dropped attempt's may be anything, as may the dates of one that finished or has a deleted time, or the Personal Best when there's a `--target`. With `--game-time`, an attempt's real times are only needed to work out its stay. A repeated id is refused even if its attempt isn't kept.

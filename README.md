@@ -56,6 +56,8 @@ Time that spans a skipped split is no section's finish. An attempt that ended un
 
 **Skipping a split and then resetting counts against the skipped section,** though the run got past it. An attempt is taken to have stopped in the section after its last time.
 
+An attempt gives no failure if it finished the run, or if you deleted one of its times before its last. But **deleting an unfinished attempt's last time still looks like failing that section.**
+
 A failure only counts where a finish would have. That goes by the nearest earlier attempt that got past the section, or else the nearest later one: if it gave no finish there, the failure is left out. So attempts from before you set up game time, or added a split, add no failures to a section that lost their finishes. **One skipped split hides later failures in the two sections beside it,** until each is next finished.
 
 A file of 5,000 attempts and 30 sections takes about 0.2 seconds longer than its times do in a plain file.
@@ -99,6 +101,7 @@ These hold if Go works out its tables of chances and play correctly, as src/curv
 The proofs about a LiveSplit file start from the text of its times and dates. Finding that text in the XML, turning it into numbers and refusing bad files are only tested. So is passing on `--last` and `--fps`, and handing the sections and the target to the planner. For a file that's accepted:
 - With `--game-time`, the finishes and the Personal Best are worked out from game times alone, so they hold no loading that LiveSplit left out. Without it, the finishes, the failures and the Personal Best use no game time.
 - On either clock, where an attempt stopped and how long it stayed come from its real times and dates. No attempt both finishes and fails the same section.
+- An attempt fails no section if the file has a real time for its whole run, or if one of its times was deleted before its last real one.
 - Each section gets exactly the finishes and failures of the kept attempts. A finish is the difference between two running totals, each rounded to the nearest frame, halves up, and has to be at least 1 frame. A failure is a stay of 5 seconds or more, capped at the section's slowest finish. It counts unless the nearest attempt that got past the section, looking back first, gave no finish there.
 - If some of your oldest attempts got past a section, and none of them gave a finish there, then none of them adds a failure there, whatever you played later.
 - An attempt's finishes, if all are counted, add up to its own rounded time. So repeating them never beats that time, at any frame rate. The Personal Best is taken from the file, and isn't checked against its attempt.

@@ -94,8 +94,11 @@ fn read_stop(run: Run, entry: splits_file.Attempt, split_count: Size) -> Stop? {
   claim if succeeds { is_stop_in(result, run, entry, split_count) }
 
   reached = sections_timed(run, entry.id, :real)
-  if reached == run.segments.size { return none }
+  if reached == run.segments.size or not entry.real_time.is_empty() { return none }
   if reached < split_count { return none }  // It got further, but the file doesn't say when.
+
+  // A time that was deleted is in no total, so it would be taken for part of the stay.
+  if run.segments[..reached].any(segment => not segment.times.has(entry.id)) { return none }
 
   timer = try timer_at_end(run, entry)
   attempts.find_stop(read_times(run, entry.id, :real), timer)

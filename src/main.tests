@@ -708,3 +708,29 @@ test "deleting a time adds no failure" with scenarios {
     expect run_livesplit(deleted_times, "--restart 0 --target 3:01") == CommandResult { stdout }
   })
 }
+
+test "an empty Time or RealTime doesn't spare an attempt its failure" with scenarios {
+  (forest, some(rest)) = deleted_times.cut_text("</SegmentHistory>") else panic("it has times")
+  file = each<Text>(
+    // Attempt 3 skipped Forest's split, and then stayed a minute in Tower.
+    forest + `<Time id="3" /></SegmentHistory>` + rest,
+    // Attempt 4 didn't finish the run, so its deleted last time looks like failing Tower.
+    deleted_times.replace(real_only("00:02:00"), real_only(" ")),
+    deleted_times.replace(real_only("00:02:00"), game_only("00:02:00")),
+  )
+
+  with_tool(() => {
+    expect run_livesplit(file, "--restart 0 --target 3:01").stdout
+      .starts_with("Attempts: 4. Finishes: 8. Failures: 1.")
+  })
+}
+
+test "the dates aren't needed of an attempt that finished, or has a deleted time" with scenarios {
+  date = each("01/01/2027 00:04:31", "01/01/2027 00:07:46")
+  with_tool(() => {
+    options = "--restart 0 --target 3:01"
+    expect deleted_times.contains(date)
+    expect run_livesplit(deleted_times.replace(date, "x"), options)
+      == run_livesplit(deleted_times, options)
+  })
+}
