@@ -321,6 +321,7 @@ test "a bad LiveSplit file is refused, with the place that's at fault" with scen
     (bad_time.replace(`Attempt id="2"`, `Attempt id="1"`), "two attempts have the id 1"),
     (bad_time.replace(`Time id="2"`, `Time id="1"`), `section "1. Cave": two times have the id 1`),
     (resets.replace("-00:00:02", "2"), "the run's Offset: {expected_time} 2"),
+    (one_run.replace("<Offset>00:00:00", "<Offset>x"), "the run's Offset: {expected_time} x"),
     (resets.replace("00:05:00<", "5<"), "attempt 5, PauseTime: {expected_time} 5"),
     (resets.replace("12/31/2026 23:58:40", "later"), "attempt 3: {expected_date} later"),
     (resets.replace("12/31/2026 23:58:55", "soon"), "attempt 4: {expected_date} soon"),
@@ -352,7 +353,6 @@ test "a time or date that isn't needed may be anything" with scenarios {
       `<Attempt id="8" started="x"><PauseTime>x</PauseTime></Attempt>`,
     ),
     (resets, `<Attempt id="8" />`, `<Attempt id="8" started="" ended="01/02/2027 12:12:50" />`),
-    (one_run, "<Offset>00:00:00", "<Offset>nothing was reset"),
     (one_run, "00:00:20.0140000", "an earlier section's Personal Best"),
     (skips, "00:00:04", "no attempt's time"),
     (whole_file, "00:01:23.7000000", "game time"),
@@ -732,5 +732,44 @@ test "the dates aren't needed of an attempt that finished, or has a deleted time
     expect deleted_times.contains(date)
     expect run_livesplit(deleted_times.replace(date, "x"), options)
       == run_livesplit(deleted_times, options)
+  })
+}
+
+const late_timer: Str = embed "samples/late_timer.lss"
+
+test "a positive Offset isn't play, but the cutoffs have it in" with scenarios {
+  stdout = """
+    Attempts: 5. Finishes: 8. Failures: 0. Target: 14460 (4:01.000).
+
+    Continue if the run's total frames are at or under the cutoff. Otherwise reset.
+
+    Checkpoint         Cutoff     Timer  Behind best
+    1. Forest           10859  3:00.983          +59
+    2. Mines (finish)   14459  4:00.983         +659
+
+    Expected play: 0.04 hours (8450.0 frames), over 1.3 attempts.
+    Practice: 1. Forest. If 1 try in 10 there became your best time,
+    expected play would fall to 0.04 hours (8269.4 frames).
+
+    """
+
+  with_tool(() => {
+    expect run_livesplit(late_timer, "--restart 0 --target 4:01") == CommandResult { stdout }
+  })
+}
+
+const offset_too_slow: Str = embed "samples/offset_too_slow.lss"
+
+test "the sum of best that's reported has the Offset in" with scenarios {
+  stdout = """
+    Attempts: 3. Finishes: 4. Failures: 0. Target: 8400 (2:20.000).
+
+    The recorded sections can't beat the target of 8400: the best times add up to 8940.
+
+    """
+
+  with_tool(() => {
+    expect run_livesplit(offset_too_slow, "--restart 0 --target 2:20")
+      == CommandResult { exit_code: 1, stdout }
   })
 }
