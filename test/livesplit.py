@@ -1,15 +1,16 @@
 #!/usr/bin/env python3
 """Converts drawn LiveSplit files to plain ones by a separate exact model, and checks that the built
 program says the same for both, by real time and by game time. The largest also has to take little
-longer than its plain file.
+longer than its plain file. Starting the timer later has to move the cutoffs, and nothing else.
 """
 import itertools
 import math
 import os
 import random
+import re
 import subprocess
 import time
-from dataclasses import dataclass
+from dataclasses import dataclass, replace
 from datetime import datetime, timedelta
 from fractions import Fraction
 
@@ -77,9 +78,9 @@ def reach(times):
     return max((i + 1 for i, each in enumerate(times) if each is not None), default=0)
 
 
-def differences(times, fps):
+def differences(times, offset, fps):
     """Returns the frames between rounded totals, by section, wherever both totals are known."""
-    found, total, rounded, reached = {}, 0, 0, 0
+    found, total, rounded, reached = {}, 0, nearest(max(offset, 0) * fps), 0
     for i, seconds in enumerate(times):
         if seconds is not None:
             total += seconds
@@ -95,7 +96,7 @@ def tries(attempts, offset, fps, by_game):
     """Returns each section's finishes, and each section's failures."""
     count = len(attempts[0].times)
     raced = [attempt.game_times if by_game else attempt.times for attempt in attempts]
-    frames = [differences(times, fps) for times in raced]
+    frames = [differences(times, offset, fps) for times in raced]
     finishes = [[each[i] for each in frames if each.get(i, 0) >= 1] for i in range(count)]
     passed = [max(reach(attempt.times), reach(times)) for attempt, times in zip(attempts, raced)]
 
@@ -110,11 +111,36 @@ def tries(attempts, offset, fps, by_game):
         others = itertools.chain(reversed(range(at)), range(at + 1, len(attempts)))
         passer = next((other for other in others if passed[other] > section), None)
         stay = attempt.lasted + offset - attempt.pause - sum(filter(None, attempt.times))
+        if section == 0 and offset > 0:
+            stay -= offset
         if stay >= 5 and (passer is None or frames[passer].get(section, 0) >= 1):
             cap = max(finishes[section], default=math.inf)
             failures[section].append(min(nearest(stay * fps), cap))
 
     return finishes, failures
+
+
+def timer(frames, fps):
+    minutes, ms = divmod(nearest(frames * 1000 / Fraction(fps)), 60_000)
+    start = f"{minutes // 60}:{minutes % 60:02}" if minutes >= 60 else minutes
+    return f"{start}:{ms // 1000:02}.{ms % 1000:03}"
+
+
+def moved(advice, frames, target, fps):
+    """Returns the advice as it reads on a timer that's `frames` ahead, and has this target."""
+    if "can't beat" in advice:
+        advice = re.sub(r"(?<=target of )\d+", str(target), advice)
+        return re.sub(r"(?<=add up to )\d+", lambda found: str(int(found[0]) + frames), advice)
+
+    opening, table, closing = advice.split("\n\n")
+    rows = [re.split("  +", line) for line in table.splitlines()]
+    for row in rows[1:]:
+        cutoff = int(row[1]) + frames
+        row[1:3] = str(cutoff), timer(cutoff, fps)
+
+    widths = [max(map(len, column)) for column in zip(*rows)]
+    padded = [[row[0].ljust(widths[0]), *map(str.rjust, row[1:], widths[1:])] for row in rows]
+    return "\n\n".join([opening, "\n".join(map("  ".join, padded)), closing])
 
 
 def run(*arguments):
@@ -143,12 +169,14 @@ def compare(rng, attempts, offset, bests, fps, last, by_game):
         assert (read.returncode, read.stdout) == (2, "") and "--game-time" in read.stderr, read
         return 2, seconds, None
 
-    plain, plain_seconds = run("times", "--target", str(target), *options)
+    ahead = nearest(max(offset, 0) * Fraction(fps))
+    plain, plain_seconds = run("times", "--target", str(max(target - ahead, 0)), *options)
+    expected = moved(plain.stdout, ahead, target, fps)
     summary, _, advice = read.stdout.partition("\n\n")
     counts = f"Finishes: {sum(map(len, finishes))}. Failures: {sum(map(len, failures))}."
     assert summary.startswith(f"Attempts: {len(kept)}. {counts} Target: {target} ("), (read, counts)
     assert summary.endswith(", game time).") == by_game, read
-    assert (read.returncode, advice) == (plain.returncode, plain.stdout), (read, plain)
+    assert (read.returncode, advice) == (plain.returncode, expected), (read, expected)
     return read.returncode, seconds, plain_seconds
 
 
@@ -184,7 +212,8 @@ def check_odd_files(by_game):
     codes = []
     for seed in range(300):
         rng = random.Random(seed)
-        count, offset = rng.randint(1, 5), Fraction(rng.choice([0, -20, 30, -15]), 10)
+        count = rng.randint(1, 5)
+        offset = Fraction(rng.choice(["0", "-2", "3", "-1.5", "0.004", "2.525", "9"]))
         ids = rng.sample(range(100), rng.randint(1, 20))
         attempts = [odd_attempt(rng, id, count, offset) for id in ids]
         best = Fraction(rng.randrange(400 * count, 480 * count), 40)
@@ -194,6 +223,44 @@ def check_odd_files(by_game):
 
     assert codes.count(0) > 100 and codes.count(1) > 20, "too few files had each kind of answer"
     assert (2 in codes) == by_game
+
+
+def check_later_timers(by_game):
+    """Records the same play on two timers, and uses no model of the tries."""
+
+    def later(times, offset):
+        first = next((i for i, each in enumerate(times) if each is not None), None)
+        return [each + offset if i == first else each for i, each in enumerate(times)]
+
+    def answer(rng, attempts, offset, target, fps):
+        recorded = [
+            replace(each, times=later(each.times, offset), game_times=later(each.game_times, offset))
+            for each in attempts
+        ]
+        with open("run.lss", "w") as file:
+            file.write(splits_file(rng, recorded, offset, (None, None)))
+
+        options = ["--target", str(target), "--restart", "0:07", "--fps", fps]
+        done, _ = run("run.lss", "--livesplit", *options, *["--game-time"] * by_game)
+        summary, _, advice = done.stdout.partition("\n\n")
+        return done.returncode, summary.partition("Target")[0], advice
+
+    codes = []
+    for seed in range(100):
+        rng = random.Random(seed)
+        count = rng.randint(1, 5)
+        attempts = [odd_attempt(rng, id, count, 0) for id in range(rng.randint(1, 20))]
+        fps, least = rng.choice([("0.3", 3), ("1", 1), ("20", 1), ("59.94", 2997), ("60", 3)])
+        frames = least * rng.choice([1, 7, 100, 2400])  # A file can give this Offset exactly.
+        target = nearest(count * rng.randint(7, 13) * Fraction(fps))
+
+        code, counts, advice = answer(rng, attempts, 0, target, fps)
+        expected = (code, counts, advice and moved(advice, frames, target + frames, fps))
+        found = answer(rng, attempts, frames / Fraction(fps), target + frames, fps)
+        assert found == expected, (seed, found, expected)
+        codes.append(code)
+
+    assert codes.count(0) > 30 and codes.count(1) > 10, "too few files had each kind of answer"
 
 
 def check_large_file(by_game):
@@ -219,5 +286,6 @@ def check_large_file(by_game):
 
 
 for by_game in (False, True):
+    check_later_timers(by_game)
     check_odd_files(by_game)
     check_large_file(by_game)
