@@ -11,12 +11,13 @@ None.
 5. I'm never told to continue a run that my best times can't save, or to reset one that matches them.
 6. Once my times are whole frames, rounding never changes the advice: probabilities are exact.
 7. While I keep the printed cutoffs, no section would repay my practice more than the one that I'm told to practice.
-8. An attempt's finishes, if all are counted, add up to its own rounded time. So repeating my personal best never beats it, at any frame rate.
+8. An attempt's finishes, if all are counted, and any positive `Offset`, rounded, add up to its own rounded time. So repeating my personal best never beats it, at any frame rate.
 9. Time that spans a skipped split never counts as one section's finish.
 10. Resetting at a checkpoint never counts as failing the next section.
 11. With `--game-time`, loading never counts toward a finish or my Personal Best.
 12. Without it, no answer depends on the file's game times.
 13. Attempts from before I set up game time, or added a split, never add failures to a section that lost their finishes.
+14. Starting my timer whole frames above zero, with the target moved to match, moves every cutoff that much and changes no other advice.
 
 ## Other rules
 - Practice turns one try in ten, taken evenly from finishes and failures, into the section's best recorded time. So a section that's slow but steady gains nothing.
@@ -43,6 +44,7 @@ None.
 - A time counts only if its id is that of a kept attempt: one of the file's last N with `--last N`, and otherwise any. Ids are compared as they're written. An attempt with no id has no times.
 - A finish is the difference between an attempt's rounded running totals. It isn't counted after a skipped split, or if it's under 1 frame. A section with no finish is reported as never finished.
 - An attempt with no time in the last section stopped in the section after its last time. Its stay there is `ended` - `started` + `Offset` - `PauseTime` - its exact total. Under 5 seconds, or with a date missing, that's no try. Otherwise it's a failure, rounded, and capped at the section's slowest counted finish, if it has one.
+- On either clock, a positive `Offset` isn't play. The first section's finish counts from the rounded `Offset`, and a stay there leaves out the exact one. The target, the cutoffs and the reported sum of best have it in, so a target at or under it is unbeatable. With a negative `Offset`, play counts from 0 on the timer.
 - An attempt gives no failure if its own `RealTime` isn't empty, or if a section before its last real time has no `Time` at all for it. An empty `Time` is only a skipped split. For finishes, a missing one is too.
 - Where an attempt stopped and how long it stayed go by its real times, even with `--game-time`. So one with no game times can still fail a section, if the next rule lets it.
 - An attempt passed a section if it has a time there or later, in real time or on the clock that's raced. A failure goes by the nearest earlier kept attempt that passed its section, or else the nearest later one, in the file's order. If that attempt gave no finish there, for any reason, the failure isn't counted. If none passed, it counts.
@@ -51,4 +53,4 @@ None.
 - The target defaults to the last section's Personal Best, whatever `--last` is. One that rounds to under 0 frames is refused.
 - A clock time is too large beyond LiveSplit's own limit, which is 10675199.02:48:05.4775807, or about 29,000 years. A file's times are exact to 18 decimals, and a finer one is refused.
 - An empty time or date is the same as a missing one. In a time, the hours, minutes and seconds have two digits each, and a date is `MM/dd/yyyy HH:mm:ss`.
-- A time or date is only refused if it's needed. So a dropped attempt's may be anything, as may the dates of one that finished or has a deleted time, or the Personal Best when there's a `--target`. With `--game-time`, an attempt's real times are only needed to work out its stay. A repeated id is refused even if its attempt isn't kept.
+- A time or date is only refused if it's needed. So a dropped attempt's may be anything, as may the dates of one that finished or has a deleted time, or the Personal Best when there's a `--target`. With `--game-time`, an attempt's real times are only needed to work out its stay. The `Offset` is always needed, and a positive one is also refused if its frames don't fit in a signed 64-bit integer. A repeated id is refused even if its attempt isn't kept.

@@ -60,6 +60,8 @@ An attempt gives no failure if it finished the run, or if you deleted one of its
 
 A failure only counts where a finish would have. That goes by the nearest earlier attempt that got past the section, or else the nearest later one: if it gave no finish there, the failure is left out. So attempts from before you set up game time, or added a split, add no failures to a section that lost their finishes. **One skipped split hides later failures in the two sections beside it,** until each is next finished.
 
+If your timer starts above zero, that `Offset` isn't counted as play. The target, the cutoffs and your sum of best still have it in, as your timer does.
+
 A file of 5,000 attempts and 30 sections takes about 0.2 seconds longer than its times do in a plain file.
 
 ## Racing by game time
@@ -88,7 +90,7 @@ The proofs of the advice start from the sections as they were read, and stop at 
 **Nothing proves that the counted tries are a fair picture of your play.** The limits in bold above can all change the advice.
 
 These hold whatever Go answers:
-- A target is called unbeatable exactly when no choice of counted finishes adds up to less. A tie isn't enough. The reason that's given is true: it's your sum of best, or a section with no counted finish.
+- A target is called unbeatable exactly when no choice of counted finishes adds up to less, with any positive `Offset`. A tie isn't enough. The reason that's given is true: it's your sum of best, or a section with no counted finish.
 - From every cutoff, your best times would still beat the target, and the cutoff at the finish is under it.
 - No cutoff resets a run that has matched your best times.
 
@@ -98,15 +100,16 @@ These hold if Go works out its tables of chances and play correctly, as src/curv
 - The expected play and the chance of a win are exactly those of the printed cutoffs. That chance is above 0, with or without practice, so it's safe to divide by.
 - While you keep the printed cutoffs, no section would repay practice more than the one that's named. Its figure is exact, and is less than your expected play. None is named only if none would save time. With new cutoffs another section may do better.
 
-The proofs about a LiveSplit file start from the text of its times and dates. Finding that text in the XML, turning it into numbers and refusing bad files are only tested. So is passing on `--last` and `--fps`, and handing the sections and the target to the planner. For a file that's accepted:
+The proofs about a LiveSplit file start from the text of its times and dates. Finding that text in the XML, turning it into numbers and refusing bad files are only tested. So is passing on `--last` and `--fps`, and handing the sections, the target and the `Offset` to the planner. For a file that's accepted:
 - With `--game-time`, the finishes and the Personal Best are worked out from game times alone, so they hold no loading that LiveSplit left out. Without it, the finishes, the failures and the Personal Best use no game time.
 - On either clock, where an attempt stopped and how long it stayed come from its real times and dates. No attempt both finishes and fails the same section.
 - An attempt fails no section if the file has a real time for its whole run, or if one of its times was deleted before its last real one.
-- Each section gets exactly the finishes and failures of the kept attempts. A finish is the difference between two running totals, each rounded to the nearest frame, halves up, and has to be at least 1 frame. A failure is a stay of 5 seconds or more, capped at the section's slowest finish. It counts unless the nearest attempt that got past the section, looking back first, gave no finish there.
+- Each section gets exactly the finishes and failures of the kept attempts. A finish is the difference between two running totals, each rounded to the nearest frame, halves up, and has to be at least 1 frame. In the first section, finishes and stays leave out a positive `Offset`. A failure is a stay of 5 seconds or more, capped at the section's slowest finish. It counts unless the nearest attempt that got past the section, looking back first, gave no finish there.
 - If some of your oldest attempts got past a section, and none of them gave a finish there, then none of them adds a failure there, whatever you played later.
-- An attempt's finishes, if all are counted, add up to its own rounded time. So repeating them never beats that time, at any frame rate. The Personal Best is taken from the file, and isn't checked against its attempt.
-- There's no finish in a section whose split was skipped, or in the one after it. Each finish is within a frame of its own section's rounded time.
-- An attempt that's reset less than 5 seconds after its last real time fails no section, however long its earlier loads were. That goes by the file's dates, which are in whole seconds.
+- An attempt's finishes, if all are counted, and the rounded `Offset`, if it's positive, add up to its own rounded time. So repeating them never beats that time, at any frame rate. The Personal Best is taken from the file, and isn't checked against its attempt.
+- There's no finish in a section whose split was skipped, or in the one after it. Each finish is within a frame of its own section's rounded time, less that `Offset` in the first.
+- Starting your timer whole frames later changes no finish. That it moves the printed cutoffs that much, and changes no other advice, is only tested.
+- An attempt that's reset less than 5 seconds after its last real time, or its start, fails no section, however long its earlier loads were. That goes by the file's dates, which are in whole seconds.
 
 ## What's checked as it runs
 A check that fails stops the program with exit code 101, before any advice is printed.
@@ -117,8 +120,8 @@ A check that fails stops the program with exit code 101, before any advice is pr
 ## What's only tested
 - Go's curves and distributions, against plain versions of the definitions that the proofs use, and that calls to Go return.
 - Reading the times and the options, and the exit codes.
-- Reading a LiveSplit file's XML, times and dates, and that a bad game time is ignored without `--game-time`. On each clock, test/livesplit.py compares 300 drawn files with a separate exact model, and times one of 5,000 attempts. test/malformed_xml.py checks 1,000 damaged ones against Python's XML parser.
-- Printing the advice, which includes the Timer and Behind best columns, the hours, the number of attempts, the rounding of each, and a LiveSplit file's first line, with its counts and its clock.
+- Reading a LiveSplit file's XML, times and dates, and that a bad game time is ignored without `--game-time`. On each clock, test/livesplit.py compares 300 drawn files with a separate exact model, records 100 histories on two timers, and times one of 5,000 attempts. test/malformed_xml.py checks 1,000 damaged ones against Python's XML parser.
+- Printing the advice, which includes adding the `Offset` to the cutoffs and the sum of best, the Timer and Behind best columns, the hours, the number of attempts, the rounding of each, and a LiveSplit file's first line, with its counts and its clock.
 - That of sections where practice helps equally, the earliest is named.
 - That running time keeps in step with the number of tries and their spread (test/growth.py). It grows faster with the number of sections.
 

@@ -1,13 +1,14 @@
 const ms = clock.second / 1000
 
-fn attempt(times_in_ms: [Int?], stopped_at: Time? = none) -> Attempt {
+fn attempt(times_in_ms: [Int?], stopped_at: Time? = none, offset: Time = 0) -> Attempt {
   times: List<Time?> = times_in_ms.map(time => time.map(n => ms * n))
   splits = running_totals(times)
   Attempt {
     id: "1",
+    offset,
     splits,
     passed: splits.size,
-    stop: stopped_at.map(timer => find_stop(times, timer)),
+    stop: stopped_at.map(timer => find_stop(times, offset, timer)),
   }
 }
 
@@ -75,4 +76,15 @@ test "a failure before anything passed goes by the first attempt that did, and c
   expect sections(["A", "B"], [failing, whole, skipping], 1)[0].failures == [6]
   expect sections(["A", "B"], [failing, skipping, whole], 1)[0].failures == []
   expect sections(["A", "B"], [failing], 1)[0].failures == [6]
+}
+
+test "the first finish is the rounded total less the rounded offset, and at least 1 frame" {
+  history = [12_500, 12_400, 2500, 2499, 1000].map(time => attempt([time], offset: 2400 * ms))
+  expect sections(["A"], history, 1)[0].finishes == [11, 10, 1]
+}
+
+test "only a stay in the first section has the offset taken off, and exactly" {
+  offset = 2400 * ms
+  expect find_stop([none, none], offset, 7399 * ms) == Stop { section: 0, stay: 4999 * ms }
+  expect find_stop([3000 * ms, none], offset, 8000 * ms) == Stop { section: 1, stay: 5000 * ms }
 }

@@ -27,6 +27,10 @@ pub spec fn rounded(time: Int, fps: FrameRate) -> Int {
   if top % bottom < 0 { top / bottom - 1 } else { top / bottom }
 }
 
+pub spec fn is_exactly(time: Int, frames: Int, fps: FrameRate) -> Bool {
+  time * fps.units == frames * frame_parts
+}
+
 // A Time multiplied by a rate's units, which are millionths, has this many for each frame.
 const frame_parts: i128 = second * 1_000_000
 

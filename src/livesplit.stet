@@ -6,7 +6,11 @@ import ./clock { FrameRate, Time, Timing }
 import ./route { Frames, Section }
 import ./splits_file { Readings, Run, Segment }
 
-pub data History { attempt_count: Size, sections: List<Section> }
+pub data History {
+  attempt_count: Size,
+  sections: List<Section>,
+  offset: Frames,  // how far the timer is ahead of the play that's in the sections
+}
 
 pub type Place =
   | time(section: Text, attempt: Text)
@@ -20,6 +24,7 @@ pub type Invalid =
   | no_game_times
   | no_target(Timing)
   | bad_target(section: Text)
+  | offset_too_large
 
 pub Invalid is Shown {
   fn text(self) -> LogLine {
@@ -32,6 +37,7 @@ pub Invalid is Shown {
       :no_target(:game) => "the last section's Personal Best has no game time, so give a --target"
       :bad_target(section) =>
         "section {section}: the Personal Best is negative or too large, so give a --target"
+      :offset_too_large => "the run's Offset is more than {Int.max_value()} frames"
     }
   }
 }
@@ -48,6 +54,7 @@ fn Place.words(self) -> LogLine {
 // Keeps only the last `most` attempts, if that's given.
 pub fn history(run: Run, most: Int?, timing: Timing, fps: FrameRate) -> History {
   claim if succeeds { attempts.sections returned result.sections }
+  claim if succeeds { result.offset == clock.rounded(max(offset_of(run), 0), fps) }
   claim before attempts.sections(_, counted, rate) {
     rate == fps
       and counted.size == min(most else run.attempts.size, run.attempts.size)
@@ -61,12 +68,21 @@ pub fn history(run: Run, most: Int?, timing: Timing, fps: FrameRate) -> History 
     fail Invalid.no_game_times
   }
 
+  offset = read_time(run.offset, () => :offset) else 0
+  offset_frames =
+    Frames.of(clock.nearest_frame(unplayed(offset), fps)) else fail Invalid.offset_too_large
+
   var kept = List<Attempt>()
-  for entry in entries { kept.push(read_attempt(run, entry, timing)) }
+  for entry in entries { kept.push(read_attempt(run, entry, offset, timing)) }
 
   names = run.segments.map(segment => segment.name)
-  History { attempt_count: kept.size, sections: attempts.sections(names, kept, fps) }
+  sections = attempts.sections(names, kept, fps)
+  History { attempt_count: kept.size, sections, offset: offset_frames }
 }
+
+// A timer that starts above zero shows time that wasn't played. One that starts below zero is a
+// countdown, and the play is timed from 0.
+fn unplayed(offset: Time) -> Time { max(offset, 0) }
 
 pub fn personal_best(run: Run, timing: Timing, fps: FrameRate) -> Frames {
   claim if succeeds {
@@ -81,16 +97,19 @@ pub fn personal_best(run: Run, timing: Timing, fps: FrameRate) -> Frames {
   Frames.of(clock.nearest_frame(time, fps)) else fail Invalid.bad_target(last.name)
 }
 
-fn read_attempt(run: Run, entry: splits_file.Attempt, timing: Timing) -> Attempt {
+fn read_attempt(run: Run, entry: splits_file.Attempt, offset: Time, timing: Timing) -> Attempt {
+  proved require offset == offset_of(run)
   claim if succeeds { is_read_from(result, run, entry, timing) }
 
   splits = attempts.running_totals(read_times(run, entry.id, timing))
   passed = max(splits.size, sections_timed(run, entry.id, :real))
-  Attempt { id: entry.id, splits, passed, stop: read_stop(run, entry, splits.size) }
+  stop = read_stop(run, entry, offset, splits.size)
+  Attempt { id: entry.id, offset: unplayed(offset), splits, passed, stop }
 }
 
 // A reset is only dated by the real clock, so it goes by the real times, whichever clock is raced.
-fn read_stop(run: Run, entry: splits_file.Attempt, split_count: Size) -> Stop? {
+fn read_stop(run: Run, entry: splits_file.Attempt, offset: Time, split_count: Size) -> Stop? {
+  proved require offset == offset_of(run)
   claim if succeeds { is_stop_in(result, run, entry, split_count) }
 
   reached = sections_timed(run, entry.id, :real)
@@ -100,8 +119,8 @@ fn read_stop(run: Run, entry: splits_file.Attempt, split_count: Size) -> Stop? {
   // A time that was deleted is in no total, so it would be taken for part of the stay.
   if run.segments[..reached].any(segment => not segment.times.has(entry.id)) { return none }
 
-  timer = try timer_at_end(run, entry)
-  attempts.find_stop(read_times(run, entry.id, :real), timer)
+  timer = try timer_at_end(entry, offset)
+  attempts.find_stop(read_times(run, entry.id, :real), unplayed(offset), timer)
 }
 
 // How many sections there are up to the attempt's last time on this clock.
@@ -131,13 +150,12 @@ fn read_times(run: Run, id: Str, timing: Timing) -> List<Time?> {
   times
 }
 
-fn timer_at_end(run: Run, entry: splits_file.Attempt) -> Time? {
-  claim if succeeds { result == timer_of(run, entry) }
+fn timer_at_end(entry: splits_file.Attempt, offset: Time) -> Time? {
+  claim if succeeds { result == timer_of(entry, offset) }
 
   if entry.started.is_empty() or entry.ended.is_empty() { return none }
   started = clock.parse_date(entry.started) else fail Invalid.bad_date(entry.id, entry.started)
   ended = clock.parse_date(entry.ended) else fail Invalid.bad_date(entry.id, entry.ended)
-  offset = read_time(run.offset, () => :offset) else 0
   pause = read_time(entry.pause, () => :pause(entry.id)) else 0
   ended - started + offset - pause
 }

@@ -44,7 +44,12 @@ fn option_frames(option: Literal, length: Length, fps: FrameRate) -> Frames {
   length.in_frames(fps) else fail cli.invalid("when-to-reset", "{option} is out of range")
 }
 
-data Input { sections: List<Section>, goal: Goal, summary: Text = "" }
+data Input {
+  sections: List<Section>,
+  goal: Goal,          // with the target as the timer shows it
+  offset: Frames = 0,  // how far the timer is ahead of the play
+  summary: Text = "",
+}
 
 fn read_input(options: Options) -> Input {
   claim before livesplit.history(_, _, raced, _) { (raced == :game) == options.game_time }
@@ -64,17 +69,30 @@ fn read_input(options: Options) -> Input {
   history = livesplit.history(run, options.last, timing, fps)
   target = given_target else livesplit.personal_best(run, timing, fps)
   summary = report.summary(history.attempt_count, history.sections, target, timing, fps)
-  Input { sections: history.sections, goal: Goal { target, restart_delay }, summary }
+  goal = Goal { target, restart_delay }
+  Input { sections: history.sections, goal, offset: history.offset, summary }
 }
 
-fn advise(sections: [Section], goal: Goal, fps: FrameRate) -> (Text, u8) {
-  claim before report.unbeatable(reason, target) {
-    target == goal.target and route.is_unbeatable(sections, target) and reason.is_true_of(sections)
+// The goal in frames of play. A timer that starts past the target leaves none to beat it in.
+fn in_play(on_timer: Goal, offset: Frames) -> Goal {
+  Goal { ..on_timer, target: max(on_timer.target - offset, 0) }
+}
+
+fn advise(sections: [Section], on_timer: Goal, offset: Frames, fps: FrameRate) -> (Text, u8) {
+  spec goal = in_play(on_timer, offset)
+  claim before report.unbeatable(reason, target, ahead) {
+    target == on_timer.target
+      and ahead == offset
+      and route.is_unbeatable(sections, target - offset)
+      and reason.is_true_of(sections)
   }
 
   // The plan and the suggestion that are put into words are the proved ones, for this route.
-  claim before report.cutoffs(shown, plan, _) {
+  claim before report.cutoffs(shown, plan, ahead, _) {
     shown == sections
+      and ahead == offset
+      and offset + goal.target == on_timer.target
+      and goal.restart_delay == on_timer.restart_delay
       and practice.is_for(plan, sections, goal.target)
       and if curves.are_right() {
         planner.has_true_figures(plan, sections, goal)
@@ -84,16 +102,17 @@ fn advise(sections: [Section], goal: Goal, fps: FrameRate) -> (Text, u8) {
   }
 
   claim before report.where_to_practice(suggestion, _) {
-    last report.cutoffs(_, plan, _) returned _
+    last report.cutoffs(_, plan, _, _) returned _
       and if curves.are_right() { practice.is_most_helpful(suggestion, sections, goal, plan) }
   }
 
-  plan = planner.best_plan(sections, goal) catch reason {
-    return (report.unbeatable(reason, goal.target), exit_unbeatable)
+  play_goal = in_play(on_timer, offset)
+  plan = planner.best_plan(sections, play_goal) catch reason {
+    return (report.unbeatable(reason, on_timer.target, offset), exit_unbeatable)
   }
 
-  suggestion = practice.most_helpful(sections, goal, plan)
-  (report.cutoffs(sections, plan, fps) + report.where_to_practice(suggestion, fps), 0)
+  suggestion = practice.most_helpful(sections, play_goal, plan)
+  (report.cutoffs(sections, plan, offset, fps) + report.where_to_practice(suggestion, fps), 0)
 }
 
 fn main() -> u8 {
@@ -105,7 +124,7 @@ fn main() -> u8 {
     }
   }
 
-  (advice, exit_code) = advise(input.sections, input.goal, options.fps)
+  (advice, exit_code) = advise(input.sections, input.goal, input.offset, options.fps)
   io.write_stdout(input.summary + advice) catch e {
     return io.report(exit_output_lost, "when-to-reset: output was lost: {e}")
   }

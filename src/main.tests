@@ -773,3 +773,31 @@ test "the sum of best that's reported has the Offset in" with scenarios {
       == CommandResult { exit_code: 1, stdout }
   })
 }
+
+test "with an Offset, a tie is on the timer, and a target that it starts past is unbeatable"
+    with scenarios {
+  (target, why) = each(
+    (8940, "only tie it"),
+    (7140, "add up to 8940"),
+    (1800, "add up to 8940"),
+    (0, "add up to 8940"),
+  )
+
+  with_tool(() => {
+    result = run_livesplit(offset_too_slow, "--restart 0 --target {target}")
+    expect result.exit_code == 1
+    expect result.stdout.ends_with(unbeatable("{target}: the best times {why}").stdout)
+    expect run_livesplit(offset_too_slow, "--restart 0 --target 8941").exit_code == 0
+  })
+}
+
+test "an Offset is refused only if its own frames don't fit" with scenarios {
+  options = "--restart 0 --target 0 --fps 9000000000000"
+  with_tool(() => {
+    // The Offset fits, and so does the play, but their sum doesn't.
+    file = offset_too_slow.replace("00:00:30", "11.20:40:00").replace("00:01:3", "11.20:41:0")
+    expect run_livesplit(file, options).stdout.ends_with("add up to 9224271000000000000.\n")
+    expect run_livesplit(file.replace("11.20:40:00", "11.20:40:30"), options)
+      == refusal("the run's Offset is more than {Int.max_value()} frames")
+  })
+}

@@ -22,10 +22,11 @@ pub fn summary(
     + " Target: {target} ({timer(target, fps)}{which_clock}).\n\n"
 }
 
-pub fn cutoffs(sections: [Section], plan: Plan, fps: FrameRate) -> Text {
+// The plan is in frames of play, and the timer is `offset` ahead of that.
+pub fn cutoffs(sections: [Section], plan: Plan, offset: Frames, fps: FrameRate) -> Text {
   var rows: List<List<Text>> = [["Checkpoint", "Cutoff", "Timer", "Behind best"]]
   for i, section in sections {
-    cutoff = plan.cutoffs[i]
+    cutoff = offset + plan.cutoffs[i]
     rows.push([
       if i == sections.size - 1 { "{section.name} (finish)" } else { section.name },
       "{cutoff}",
@@ -47,11 +48,12 @@ pub fn where_to_practice(suggestion: Suggestion?, fps: FrameRate) -> Text {
     + "expected play would fall to {play_time(best.expected_frames, fps)}.\n"
 }
 
-pub fn unbeatable(reason: Unbeatable, target: Frames) -> Text {
+// The target is on the timer, but a sum of best is in frames of play.
+pub fn unbeatable(reason: Unbeatable, target: Frames, offset: Frames) -> Text {
   why = match reason {
     :never_finished(name) => "{printf.replace_control_chars(name)} has never been finished"
-    :too_slow(sum) if sum == target => "the best times only tie it"
-    :too_slow(sum) => "the best times add up to {sum}"
+    :too_slow(sum) if sum == target - offset => "the best times only tie it"
+    :too_slow(sum) => "the best times add up to {i128(offset) + sum}"
   }
 
   "The recorded sections can't beat the target of {target}: {why}.\n"

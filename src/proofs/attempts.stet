@@ -18,17 +18,28 @@ pub spec fn are_totals_of(splits: [Time?], times: [Time?]) -> Bool {
     and every i in splits.size..times.size { times[i] is none }
 }
 
+// What the timer showed at the last time, or at the start if there's none.
+spec fn last_checkpoint(times: [Time?], offset: Int) -> Int {
+  if times.all(time => time is none) { offset } else { total_of(times) }
+}
+
 // Whether `stop` is in the section after the last time, and its stay is the rest of the timer's
 // time.
-pub spec fn is_stop_of(stop: Stop, times: [Time?], timer: Int) -> Bool {
+pub spec fn is_stop_of(stop: Stop, times: [Time?], offset: Int, timer: Int) -> Bool {
   stop.section <= times.size
     and (stop.section == 0 or times[stop.section - 1] is not none)
     and (every i in stop.section..times.size { times[i] is none })
-    and stop.stay == timer - total_of(times)
+    and stop.stay == timer - last_checkpoint(times, offset)
 }
 
 spec fn Attempt.total_before(self, section: Int) -> Time? {
-  if section == 0 { 0 } else if 0 < section <= @splits.size { @splits[section - 1] } else { none }
+  if section == 0 {
+    @offset
+  } else if 0 < section <= @splits.size {
+    @splits[section - 1]
+  } else {
+    none
+  }
 }
 
 // The attempt's finish in a section, if it has one.
@@ -78,11 +89,11 @@ spec fn are_tries_of(sections: [Section], attempts: [Attempt], fps: FrameRate) -
   every index, section in sections { has_tries_of(section, index, attempts, fps) }
 }
 
-// An attempt's finishes, if all are counted, add up to its own rounded time.
+// An attempt's finishes, if all are counted, and its rounded offset add up to its own rounded time.
 pub proof fn finishes_add_up(attempt: Attempt, times: [Time?], fps: FrameRate, finishes: [Int]) {
-  require are_totals_of(attempt.splits, times), finishes.size == times.size
+  require are_totals_of(attempt.splits, times), 0 < finishes.size == times.size
   require every i, frames in finishes { attempt.finishes_in(i, fps) == [frames] }
-  claim finishes.sum() == rounded(total_of(times), fps)
+  claim rounded(attempt.offset, fps) + finishes.sum() == rounded(total_of(times), fps)
 
   add_up_so_far(attempt, times, fps, finishes, times.size)
 }
@@ -94,11 +105,12 @@ proof fn add_up_so_far(
   finishes: [Int],
   count: Int,
 ) {
-  require are_totals_of(attempt.splits, times), 0 <= count <= finishes.size == times.size
+  require are_totals_of(attempt.splits, times), 0 < count <= finishes.size == times.size
   require every i, frames in finishes { attempt.finishes_in(i, fps) == [frames] }
-  claim finishes[..count].sum() == rounded(total_of(times[..count]), fps)
+  claim rounded(attempt.offset, fps) + finishes[..count].sum()
+    == rounded(total_of(times[..count]), fps)
 
-  if count > 0 { add_up_so_far(attempt, times, fps, finishes, count - 1) }
+  if count > 1 { add_up_so_far(attempt, times, fps, finishes, count - 1) }
 }
 
 // With only one attempt to draw on, no run beats that attempt's time, at any frame rate.
@@ -108,38 +120,43 @@ pub proof fn repeating_never_wins(
   fps: FrameRate,
   sections: [Section],
 ) {
-  require are_totals_of(attempt.splits, times), sections.size == times.size
+  require are_totals_of(attempt.splits, times), 0 < sections.size == times.size
   require are_tries_of(sections, [attempt], fps)
-  claim route.is_unbeatable(sections, rounded(total_of(times), fps))
+
+  spec play = rounded(total_of(times), fps) - rounded(attempt.offset, fps)
+  claim route.is_unbeatable(sections, play)
 
   prove every run: List<FinishTime> {
-    if route.is_possible_run(sections, run) { run.sum() == rounded(total_of(times), fps) }
+    if route.is_possible_run(sections, run) { run.sum() == play }
   } by {
     if route.is_possible_run(sections, run) { finishes_add_up(attempt, times, fps, run) }
   }
 }
 
 // Time that spans a skipped split is never a finish. Each finish is within a frame of the time that
-// was recorded for its own section, and the split before that section wasn't skipped.
+// was recorded for its own section, less any offset in the first, and the split before that section
+// wasn't skipped.
 pub proof fn skips_are_left_out(attempt: Attempt, times: [Time?], fps: FrameRate, section: Int) {
   require are_totals_of(attempt.splits, times), 0 <= section < times.size
+
+  spec unplayed = if section == 0 { rounded(attempt.offset, fps) } else { 0 }
   claim every frames in attempt.finishes_in(section, fps) {
     (section == 0 or times[section - 1] is not none)
       and times[section] is some(time)
-      and rounded(time, fps) - 1 <= frames <= rounded(time, fps) + 1
+      and rounded(time, fps) - 1 <= unplayed + frames <= rounded(time, fps) + 1
   }
 }
 
-// An attempt that's reset within 5 seconds of its last real time fails no section, whatever
-// clock its splits are on.
+// An attempt that's reset within 5 seconds of its last real time, or of its start, fails no
+// section, whatever clock its splits are on.
 pub proof fn resetting_is_no_failure(
   attempt: Attempt,
   real_times: [Time?],
   timer: Time,
   fps: FrameRate,
 ) {
-  require attempt.stop is not some(stop) or is_stop_of(stop, real_times, timer)
-  require timer < total_of(real_times) + 5 * clock.second
+  require attempt.stop is not some(stop) or is_stop_of(stop, real_times, attempt.offset, timer)
+  require timer < last_checkpoint(real_times, attempt.offset) + 5 * clock.second
   claim every section: Int { attempt.stays_in(section, fps).size == 0 }
 }
 
@@ -155,4 +172,25 @@ pub proof fn lost_finishes_add_no_failures(
   require any i in 0..older { attempts[i].passed > section }
   require every i in 0..older { attempts[i].finishes_in(section, fps).size == 0 }
   claim every i in 0..older { not is_counted(attempts, i, section, fps) }
+}
+
+// The same play has the same finishes on a timer that starts whole frames later.
+pub proof fn later_timer_changes_no_finish(
+  attempt: Attempt,
+  later: Attempt,
+  frames: Int,
+  section: Int,
+  fps: FrameRate,
+) {
+  spec ahead = later.offset - attempt.offset
+
+  require clock.is_exactly(ahead, frames, fps), later.splits.size == attempt.splits.size
+  require every i, split in attempt.splits {
+    match split {
+      some(total) => later.splits[i] is some(shown) and shown == total + ahead
+      none => later.splits[i] is none
+    }
+  }
+
+  claim later.finishes_in(section, fps) == attempt.finishes_in(section, fps)
 }
