@@ -80,6 +80,11 @@ pub fn sections(names: [Text], attempts: [Attempt], fps: FrameRate) -> List<Sect
     result.map(section => section.name) == names and are_tries_of(result, attempts, fps)
   }
 
+  // After one whole run, no section can be called never finished.
+  claim if succeeds and attempts.any(attempt => attempt.is_whole_run(names.size, fps)) {
+    every section in result { section.finishes.size > 0 }
+  }
+
   var all = List<Section>(), total_frames: Frames = 0
   for index, name in names {
     invariant all.size == index and every i, section in all {

@@ -93,7 +93,7 @@ def differences(times, offset, fps):
 
 
 def tries(attempts, offset, fps, by_game):
-    """Returns each section's finishes, and each section's failures."""
+    """Returns the position, the finishes and the failures of each section that's kept."""
     count = len(attempts[0].times)
     raced = [attempt.game_times if by_game else attempt.times for attempt in attempts]
     frames = [differences(times, offset, fps) for times in raced]
@@ -117,7 +117,11 @@ def tries(attempts, offset, fps, by_game):
             cap = max(finishes[section], default=math.inf)
             failures[section].append(min(nearest(stay * fps), cap))
 
-    return finishes, failures
+    def is_left_out(i):
+        return not finishes[i] and any(each.get(i) == 0 for each in frames)
+
+    shown = [i for i in range(count) if not is_left_out(i)] or range(count)
+    return shown, [finishes[i] for i in shown], [failures[i] for i in shown]
 
 
 def timer(frames, fps):
@@ -152,12 +156,12 @@ def run(*arguments):
 def compare(rng, attempts, offset, bests, fps, last, by_game):
     """Returns the exit code, and the seconds that each kind of file took."""
     kept = attempts[-last:]
-    finishes, failures = tries(kept, offset, Fraction(fps), by_game)
+    shown, finishes, failures = tries(kept, offset, Fraction(fps), by_game)
     target = nearest(bests[by_game] * Fraction(fps))
     with open("run.lss", "w") as file:
         file.write(splits_file(rng, attempts, offset, bests))
     with open("times", "w") as file:
-        for i, (finished, failed) in enumerate(zip(finishes, failures)):
+        for i, finished, failed in zip(shown, finishes, failures):
             # A plain file can't have a section with no tries, but a failure gets the same report.
             words = [*finished, *(f"x{frames}" for frames in failed)] or ["x0"]
             print(f"{i + 1}. Boss:", *words, file=file)
@@ -178,6 +182,19 @@ def compare(rng, attempts, offset, bests, fps, last, by_game):
     assert summary.endswith(", game time).") == by_game, read
     assert (read.returncode, advice) == (plain.returncode, expected), (read, expected)
     return read.returncode, seconds, plain_seconds
+
+
+def odd_attempts(rng, ids, count, offset):
+    """In some routes, a few sections take no time on one clock, or hardly any."""
+    attempts = [odd_attempt(rng, id, count, offset) for id in ids]
+    for _ in range(rng.choice([0, 0, 1, 3])):
+        section, clock = rng.randrange(count), rng.choice(["times", "game_times"])
+        lengths = rng.choice([[0], [0], [0, -1], [0, Fraction(1, 100)], [-1]])
+        for times in (getattr(attempt, clock) for attempt in attempts):
+            if times[section] is not None:
+                times[section] = rng.choice(lengths)
+
+    return attempts
 
 
 def odd_attempt(rng, id, count, offset):
@@ -215,7 +232,7 @@ def check_odd_files(by_game):
         count = rng.randint(1, 5)
         offset = Fraction(rng.choice(["0", "-2", "3", "-1.5", "0.004", "2.525", "9"]))
         ids = rng.sample(range(100), rng.randint(1, 20))
-        attempts = [odd_attempt(rng, id, count, offset) for id in ids]
+        attempts = odd_attempts(rng, ids, count, offset)
         best = Fraction(rng.randrange(400 * count, 480 * count), 40)
         bests = (best, best - 2 * count)
         fps = rng.choice(["0.3", "1", "20", "59.94", "60", "60.098814"])
@@ -249,7 +266,7 @@ def check_later_timers(by_game):
     for seed in range(100):
         rng = random.Random(seed)
         count = rng.randint(1, 5)
-        attempts = [odd_attempt(rng, id, count, 0) for id in range(rng.randint(1, 20))]
+        attempts = odd_attempts(rng, range(rng.randint(1, 20)), count, 0)
         fps, least = rng.choice([("0.3", 3), ("1", 1), ("20", 1), ("59.94", 2997), ("60", 3)])
         frames = least * rng.choice([1, 7, 100, 2400])  # A file can give this Offset exactly.
         target = nearest(count * rng.randint(7, 13) * Fraction(fps))

@@ -42,13 +42,24 @@ spec fn Attempt.total_before(self, section: Int) -> Time? {
   }
 }
 
+// The frames between the rounded totals on each side of a section, if it has both.
+spec fn Attempt.frames_in(self, section: Int, fps: FrameRate) -> Int? {
+  if not 0 <= section < @splits.size { return none }
+  end = @splits[section] else return none
+  start = @total_before(section) else return none
+  rounded(end, fps) - rounded(start, fps)
+}
+
 // The attempt's finish in a section, if it has one.
 spec fn Attempt.finishes_in(self, section: Int, fps: FrameRate) -> [Int] {
-  if not 0 <= section < @splits.size { return [] }
-  end = @splits[section] else return []
-  start = @total_before(section) else return []
-  frames = rounded(end, fps) - rounded(start, fps)
+  frames = @frames_in(section, fps) else return []
   if frames < 1 { [] } else { [frames] }
+}
+
+// Whether it was timed at every split, by a timer that went forward at some and back at none.
+spec fn Attempt.is_whole_run(self, count: Int, fps: FrameRate) -> Bool {
+  (every i in 0..count { @frames_in(i, fps) is some(frames) and frames >= 0 })
+    and any i in 0..count { @finishes_in(i, fps).size > 0 }
 }
 
 // Its failure there, if it has one, before that's capped.
