@@ -40,9 +40,10 @@ None.
 ### LiveSplit files
 - The file is read as UTF-8, whatever it declares. A DOCTYPE is skipped, so using an entity that it declares counts as malformed.
 - Each segment is a section, named by its position and its name.
+- On either clock, a section is left out if it has no finish, but a kept attempt's went uncounted only for being exactly 0 frames. It gets no row and no failures. The others keep their numbers, and the last of them is the finish. If none would remain, none is left out.
 - Finishes and the Personal Best come from `RealTime`, or with `--game-time`, from `GameTime`. For them, a time that lacks that clock is a skipped split, whatever the other clock says.
 - A time counts only if its id is that of a kept attempt: one of the file's last N with `--last N`, and otherwise any. Ids are compared as they're written. An attempt with no id has no times.
-- A finish is the difference between an attempt's rounded running totals. It isn't counted after a skipped split, or if it's under 1 frame. A section with no finish is reported as never finished.
+- A finish is the difference between an attempt's rounded running totals. It isn't counted after a skipped split, or if it's under 1 frame. A section with no finish that isn't left out is reported as never finished.
 - An attempt with no time in the last section stopped in the section after its last time. Its stay there is `ended` - `started` + `Offset` - `PauseTime` - its exact total. Under 5 seconds, or with a date missing, that's no try. Otherwise it's a failure, rounded, and capped at the section's slowest counted finish, if it has one.
 - On either clock, a positive `Offset` isn't play. The first section's finish counts from the rounded `Offset`, and a stay there leaves out the exact one. The target, the cutoffs and the reported sum of best have it in, so a target at or under it is unbeatable. With a negative `Offset`, play counts from 0 on the timer.
 - An attempt gives no failure if its own `RealTime` isn't empty, or if a section before its last real time has no `Time` at all for it. An empty `Time` is only a skipped split. For finishes, a missing one is too.
@@ -50,7 +51,7 @@ None.
 - An attempt passed a section if it has a time there or later, in real time or on the clock that's raced. A failure goes by the nearest earlier kept attempt that passed its section, or else the nearest later one, in the file's order. If that attempt gave no finish there, for any reason, the failure isn't counted. If none passed, it counts.
 - With `--game-time`, an attempt whose last time has a `GameTime` but no `RealTime` gives no failure, since its stay can't be worked out.
 - `--game-time` is refused without `--livesplit`, or if no kept attempt has a game time in any section. That's reported before a missing target.
-- The target defaults to the last section's Personal Best, whatever `--last` is. One that rounds to under 0 frames is refused.
+- The target defaults to the Personal Best of the file's last segment, even if that's left out, and whatever `--last` is. One that rounds to under 0 frames is refused.
 - A clock time is too large beyond LiveSplit's own limit, which is 10675199.02:48:05.4775807, or about 29,000 years. A file's times are exact to 18 decimals, and a finer one is refused.
 - An empty time or date is the same as a missing one. In a time, the hours, minutes and seconds have two digits each, and a date is `MM/dd/yyyy HH:mm:ss`.
 - A time or date is only refused if it's needed. So a dropped attempt's may be anything, as may the dates of one that finished or has a deleted time, or the Personal Best when there's a `--target`. With `--game-time`, an attempt's real times are only needed to work out its stay. The `Offset` is always needed, and a positive one is also refused if its frames don't fit in a signed 64-bit integer. A repeated id is refused even if its attempt isn't kept.

@@ -80,6 +80,8 @@ If your leaderboard leaves out loads, add `--game-time`. Your finishes and Perso
     Practice: 1. Forest. If 1 try in 10 there became your best time,
     expected play would fall to 0.35 hours (75313.8 frames).
 
+A split around a load takes no game time. On either clock, a section that has no finish, but has taken exactly 0 frames, is left out of the advice, unless every section would be. The others keep their numbers.
+
 **The real hours will be longer,** since nothing is added to the expected play for loads. In this file they add about 7% to the finishes, and the 0.43 hours leave that out.
 
 LiveSplit keeps no game time for a reset, so resets still go by real time. Attempt 2 was reset 2 seconds after Forest, and its 7 seconds of loading in Forest don't make that a failure in Mines. A failure's length includes any loads in the section that it failed, and is capped at your slowest finish there in game time.
@@ -104,9 +106,10 @@ The proofs about a LiveSplit file start from the text of its times and dates. Fi
 - With `--game-time`, the finishes and the Personal Best are worked out from game times alone, so they hold no loading that LiveSplit left out. Without it, the finishes, the failures and the Personal Best use no game time.
 - On either clock, where an attempt stopped and how long it stayed come from its real times and dates. No attempt both finishes and fails the same section.
 - An attempt fails no section if the file has a real time for its whole run, or if one of its times was deleted before its last real one.
-- Each section gets exactly the finishes and failures of the kept attempts. A finish is the difference between two running totals, each rounded to the nearest frame, halves up, and has to be at least 1 frame. In the first section, finishes and stays leave out a positive `Offset`. A failure is a stay of 5 seconds or more, capped at the section's slowest finish. It counts unless the nearest attempt that got past the section, looking back first, gave no finish there.
+- A section is left out exactly when it has no finish, but has taken 0 frames, unless that's true of them all. So none is called never finished after one run with a time at every split, if its timer went forward and never back.
+- Each other section gets exactly the finishes and failures of the kept attempts. A finish is the difference between two running totals, each rounded to the nearest frame, halves up, and has to be at least 1 frame. In the first section, finishes and stays leave out a positive `Offset`. A failure is a stay of 5 seconds or more, capped at the section's slowest finish. It counts unless the nearest attempt that got past the section, looking back first, gave no finish there.
 - If some of your oldest attempts got past a section, and none of them gave a finish there, then none of them adds a failure there, whatever you played later.
-- An attempt's finishes, if all are counted, and the rounded `Offset`, if it's positive, add up to its own rounded time. So repeating them never beats that time, at any frame rate. The Personal Best is taken from the file, and isn't checked against its attempt.
+- An attempt's finishes, if all are counted, and the rounded `Offset`, if it's positive, add up to its own rounded time. So repeating them never beats that time, at any frame rate, even if its sections of 0 frames are left out. The Personal Best is taken from the file, and isn't checked against its attempt.
 - There's no finish in a section whose split was skipped, or in the one after it. Each finish is within a frame of its own section's rounded time, less that `Offset` in the first.
 - Starting your timer whole frames later changes no finish. That it moves the printed cutoffs that much, and changes no other advice, is only tested.
 - An attempt that's reset less than 5 seconds after its last real time, or its start, fails no section, however long its earlier loads were. That goes by the file's dates, which are in whole seconds.

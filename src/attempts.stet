@@ -50,11 +50,17 @@ fn Attempt.start(self, section: Size) -> Time? {
 }
 
 // Rounding the totals, and not each time, keeps the errors from adding up over a run.
+fn Attempt.frames(self, section: Size, fps: FrameRate) -> i128? {
+  claim result == @frames_in(section, fps)
+
+  (start, end) = (try @start(section), try @start(section + 1))
+  nearest_frame(end, fps) - nearest_frame(start, fps)
+}
+
 fn Attempt.finish(self, section: Size, fps: FrameRate) -> i128? {
   claim @finishes_in(section, fps) == if result is some(frames) { [frames] } else { [] }
 
-  (start, end) = (try @start(section), try @start(section + 1))
-  frames = nearest_frame(end, fps) - nearest_frame(start, fps)
+  frames = try @frames(section, fps)
   if frames >= 1 { frames } else { none }
 }
 
@@ -76,25 +82,46 @@ pub TooManyFrames is Shown {
 }
 
 pub fn sections(names: [Text], attempts: [Attempt], fps: FrameRate) -> List<Section> {
-  claim if succeeds {
-    result.map(section => section.name) == names and are_tries_of(result, attempts, fps)
-  }
+  claim if succeeds { are_tries_of(result, names, attempts, fps) }
 
   // After one whole run, no section can be called never finished.
   claim if succeeds and attempts.any(attempt => attempt.is_whole_run(names.size, fps)) {
     every section in result { section.finishes.size > 0 }
   }
 
+  indexes = sections_to_keep(names.size, attempts, fps)
   var all = List<Section>(), total_frames: Frames = 0
-  for index, name in names {
-    invariant all.size == index and every i, section in all {
-      section.name == names[i] and has_tries_of(section, i, attempts, fps)
+  for done, index in indexes {
+    invariant all.size == done and every i, section in all {
+      section.name == names[indexes[i]] and has_tries_of(section, indexes[i], attempts, fps)
     }
 
-    all.push(count_tries(name, index, attempts, fps, edit total_frames))
+    all.push(count_tries(names[index], index, attempts, fps, edit total_frames))
   }
 
   all
+}
+
+// A section that takes no time, such as a split around a load, can have no finish. It's left out,
+// since it would make every target unbeatable, unless there would be no route without it.
+fn sections_to_keep(count: Size, attempts: [Attempt], fps: FrameRate) -> List<Size> {
+  claim result == kept_of(count, attempts, fps)
+
+  var indexes = List<Size>()
+  for index in 0..count {
+    invariant indexes == with_play(index, attempts, fps)
+
+    if not takes_no_time(index, attempts, fps) { indexes.push(index) }
+  }
+
+  if indexes.is_empty() { List.filled_by(count, index => Size(index)) } else { indexes }
+}
+
+fn takes_no_time(section: Size, attempts: [Attempt], fps: FrameRate) -> Bool {
+  claim result == is_instant(section, attempts, fps)
+
+  attempts.all(attempt => attempt.finish(section, fps) is none)
+    and attempts.any(attempt => attempt.frames(section, fps) == 0)
 }
 
 fn count_tries(

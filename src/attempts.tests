@@ -27,7 +27,8 @@ test "the time after a skipped split adds to the total, but is no finish" {
 }
 
 test "a difference under 1 frame is no finish, and the next one counts from it" {
-  expect finishes([1000, 400, 100, -1000, 2000], 1) == [[1], [], [1], [], [2]]
+  // The second section takes exactly 0 frames, so it's left out.
+  expect finishes([1000, 400, 100, -1000, 2000], 1) == [[1], [1], [], [2]]
   expect finishes([-1500, 2000], 1) == [[], [2]]
 }
 
@@ -87,4 +88,26 @@ test "only a stay in the first section has the offset taken off, and exactly" {
   offset = 2400 * ms
   expect find_stop([none, none], offset, 7399 * ms) == Stop { section: 0, stay: 4999 * ms }
   expect find_stop([3000 * ms, none], offset, 8000 * ms) == Stop { section: 1, stay: 5000 * ms }
+}
+
+fn kept_names(history: [Attempt]) -> Text {
+  sections(["A", "B", "C"], history, 1).map(section => section.name).join("")
+}
+
+test "a section is left out if it has no finish, but took exactly 0 frames" {
+  expect kept_names([attempt([1000, 400, 1000])]) == "AC"
+  expect kept_names([attempt([0, 1000, 0])]) == "B"
+  expect kept_names([attempt([0, 0])]) == "C"
+  expect kept_names([attempt([3000, 1000, 1000], offset: 3000 * ms)]) == "BC"
+  expect kept_names([attempt([2000, -1000, 1000]), attempt([1000, 0])]) == "AC"
+}
+
+test "a section is kept if it has a finish, or lacks one for another reason" {
+  expect kept_names([attempt([1000, 0, 1000]), attempt([1000, 1000])]) == "ABC"
+  expect kept_names([attempt([2000, -1000, 1000])]) == "ABC"
+  expect kept_names([attempt([none, 0, 1000])]) == "ABC"
+}
+
+test "no section is left out if none would remain" {
+  expect kept_names([attempt([0, 0, 0])]) == "ABC"
 }

@@ -96,8 +96,37 @@ spec fn has_tries_of(section: Section, index: Int, attempts: [Attempt], fps: Fra
       .map(stay => capped(stay, section.finishes))
 }
 
-spec fn are_tries_of(sections: [Section], attempts: [Attempt], fps: FrameRate) -> Bool {
-  every index, section in sections { has_tries_of(section, index, attempts, fps) }
+// Whether the section has no finish, but one went uncounted only for being exactly 0 frames.
+spec fn is_instant(section: Int, attempts: [Attempt], fps: FrameRate) -> Bool {
+  (every attempt in attempts { attempt.finishes_in(section, fps).size == 0 })
+    and any attempt in attempts { attempt.frames_in(section, fps) == 0 }
+}
+
+// The indexes of the other sections, among the first `count`.
+spec fn with_play(count: Int, attempts: [Attempt], fps: FrameRate) -> [Int] {
+  claim every index in result { 0 <= index < count and not is_instant(index, attempts, fps) }
+  claim result.size > 0 or every index in 0..count { is_instant(index, attempts, fps) }
+
+  if count <= 0 { return [] }
+  earlier = with_play(count - 1, attempts, fps)
+  if is_instant(count - 1, attempts, fps) { earlier } else { earlier + [count - 1] }
+}
+
+spec fn kept_of(count: Int, attempts: [Attempt], fps: FrameRate) -> [Int] {
+  indexes = with_play(count, attempts, fps)
+  if indexes.size == 0 { range_list(0, count) } else { indexes }
+}
+
+spec fn are_tries_of(
+  sections: [Section],
+  names: [Text],
+  attempts: [Attempt],
+  fps: FrameRate,
+) -> Bool {
+  kept = kept_of(names.size, attempts, fps)
+  sections.size == kept.size and every i, section in sections {
+    section.name == names[kept[i]] and has_tries_of(section, kept[i], attempts, fps)
+  }
 }
 
 // An attempt's finishes, if all are counted, and its rounded offset add up to its own rounded time.
@@ -124,15 +153,17 @@ proof fn add_up_so_far(
   if count > 1 { add_up_so_far(attempt, times, fps, finishes, count - 1) }
 }
 
-// With only one attempt to draw on, no run beats that attempt's time, at any frame rate.
+// With only one attempt to draw on, no run beats that attempt's time, at any frame rate, even if
+// sections are left out.
 pub proof fn repeating_never_wins(
   attempt: Attempt,
   times: [Time?],
   fps: FrameRate,
+  names: [Text],
   sections: [Section],
 ) {
-  require are_totals_of(attempt.splits, times), 0 < sections.size == times.size
-  require are_tries_of(sections, [attempt], fps)
+  require are_totals_of(attempt.splits, times), 0 < names.size == times.size
+  require are_tries_of(sections, names, [attempt], fps)
 
   spec play = rounded(total_of(times), fps) - rounded(attempt.offset, fps)
   claim route.is_unbeatable(sections, play)
@@ -140,8 +171,25 @@ pub proof fn repeating_never_wins(
   prove every run: List<FinishTime> {
     if route.is_possible_run(sections, run) { run.sum() == play }
   } by {
-    if route.is_possible_run(sections, run) { finishes_add_up(attempt, times, fps, run) }
+    if route.is_possible_run(sections, run) {
+      prove sections[0].finishes.has(run[0])
+      kept_add_up(attempt, times, fps, run, times.size)
+    }
   }
+}
+
+proof fn kept_add_up(attempt: Attempt, times: [Time?], fps: FrameRate, run: [Int], count: Int) {
+  spec kept = with_play(count, [attempt], fps)
+
+  require are_totals_of(attempt.splits, times), 0 < count <= times.size, run.size == kept.size
+  require every i, frames in run { attempt.finishes_in(kept[i], fps) == [frames] }
+
+  decreases count
+
+  claim rounded(attempt.offset, fps) + run.sum() == rounded(total_of(times[..count]), fps)
+
+  spec earlier = run[..with_play(count - 1, [attempt], fps).size]
+  if count > 1 { kept_add_up(attempt, times, fps, earlier, count - 1) }
 }
 
 // Time that spans a skipped split is never a finish. Each finish is within a frame of the time that
