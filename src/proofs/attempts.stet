@@ -171,10 +171,7 @@ pub proof fn repeating_never_wins(
   prove every run: List<FinishTime> {
     if route.is_possible_run(sections, run) { run.sum() == play }
   } by {
-    if route.is_possible_run(sections, run) {
-      prove sections[0].finishes.has(run[0])
-      kept_add_up(attempt, times, fps, run, times.size)
-    }
+    if route.is_possible_run(sections, run) { kept_add_up(attempt, times, fps, run, times.size) }
   }
 }
 
