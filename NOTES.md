@@ -1,7 +1,10 @@
 # Notes
 
 ## Open questions
-None.
+Each has the answer that the program uses today, which follows the tickets but can give wrong advice with no warning.
+
+- **What if a section nearly always takes 0 frames, but once took more?** It's kept, and that one time is its only finish. So if one load of 9 seconds wasn't removed, every run is planned as 9 seconds slower, and a target that a run of yours could beat may be called unbeatable.
+- **What if the `Offset` was changed partway through the history?** The file has only today's, so it's taken off every attempt. If it was raised, older attempts look that much faster in the first section. `--last` can leave them out.
 
 ## Rules that must always hold
 1. Tying my target never counts as beating it.
@@ -54,4 +57,4 @@ None.
 - The target defaults to the Personal Best of the file's last segment, even if that's left out, and whatever `--last` is. One that rounds to under 0 frames is refused.
 - A clock time is too large beyond LiveSplit's own limit, which is 10675199.02:48:05.4775807, or about 29,000 years. A file's times are exact to 18 decimals, and a finer one is refused.
 - An empty time or date is the same as a missing one. In a time, the hours, minutes and seconds have two digits each, and a date is `MM/dd/yyyy HH:mm:ss`.
-- A time or date is only refused if it's needed. So a dropped attempt's may be anything, as may the dates of one that finished or has a deleted time, or the Personal Best when there's a `--target`. With `--game-time`, an attempt's real times are only needed to work out its stay. The `Offset` is always needed, and a positive one is also refused if its frames don't fit in a signed 64-bit integer. A repeated id is refused even if its attempt isn't kept.
+- A time or date is only refused if it's needed. So a dropped attempt's may be anything, as may the dates of one that finished or has a deleted time, or the Personal Best when there's a `--target`. With `--game-time`, an attempt's real times are only needed to work out its stay. A stay is worked out even if its failure then isn't counted. The `Offset` is always needed, and a positive one is also refused if its frames don't fit in a signed 64-bit integer. A repeated id is refused even if its attempt isn't kept.

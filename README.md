@@ -80,7 +80,7 @@ If your leaderboard leaves out loads, add `--game-time`. Your finishes and Perso
     Practice: 1. Forest. If 1 try in 10 there became your best time,
     expected play would fall to 0.35 hours (75313.8 frames).
 
-A split around a load takes no game time. On either clock, a section that has no finish, but has taken exactly 0 frames, is left out of the advice, unless every section would be. The others keep their numbers.
+A split around a load takes no game time. On either clock, a section that has no finish, but has taken exactly 0 frames, is left out of the advice, unless every section would be. The others keep their numbers. **If it has even one finish, it's kept,** and its times of 0 frames aren't counted.
 
 **The real hours will be longer,** since nothing is added to the expected play for loads. In this file they add about 7% to the finishes, and the 0.43 hours leave that out.
 
@@ -89,7 +89,7 @@ LiveSplit keeps no game time for a reset, so resets still go by real time. Attem
 ## What's proved
 The proofs of the advice start from the sections as they were read, and stop at the numbers that are handed over to be printed. They don't rule out a panic. They take sections to be independent, and each counted try to be equally likely, as src/strategies.stet defines.
 
-**Nothing proves that the counted tries are a fair picture of your play.** The limits in bold above can all change the advice.
+**Nothing proves that the counted tries are a fair picture of your play.** The limits given above can change the advice, as can the open questions in NOTES.md.
 
 These hold whatever Go answers:
 - A target is called unbeatable exactly when no choice of counted finishes adds up to less, with any positive `Offset`. A tie isn't enough. The reason that's given is true: it's your sum of best, or a section with no counted finish.
