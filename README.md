@@ -108,7 +108,7 @@ The proofs about a LiveSplit file start from the text of its times and dates. Fi
 - An attempt fails no section if the file has a real time for its whole run, or if one of its times was deleted before its last real one.
 - A section is left out exactly when it has no finish, but has taken 0 frames, unless that's true of them all. So none is called never finished after one run with a time at every split, if its timer went forward and never back.
 - Each other section gets exactly the finishes and failures of the kept attempts. A finish is the difference between two running totals, each rounded to the nearest frame, halves up, and has to be at least 1 frame. In the first section, finishes and stays leave out a positive `Offset`. A failure is a stay of 5 seconds or more, capped at the section's slowest finish. It counts unless the nearest attempt that got past the section, looking back first, gave no finish there.
-- If some of your oldest attempts got past a section, and none of them gave a finish there, then none of them adds a failure there, whatever you played later.
+- Take all your kept attempts up to any point. If one of them got past a section, but none gave a finish there, then none adds a failure there, whatever you played later.
 - An attempt's finishes, if all are counted, and the rounded `Offset`, if it's positive, add up to its own rounded time. So repeating them never beats that time, at any frame rate, even if its sections of 0 frames are left out. The Personal Best is taken from the file, and isn't checked against its attempt.
 - There's no finish in a section whose split was skipped, or in the one after it. Each finish is within a frame of its own section's rounded time, less that `Offset` in the first.
 - Starting your timer whole frames later changes no finish. That it moves the printed cutoffs that much, and changes no other advice, is only tested.
