@@ -1,11 +1,5 @@
 # Notes
 
-## Open questions
-Each has the answer that the program uses today, which follows the tickets but can give wrong advice with no warning.
-
-- **What if a section nearly always takes 0 frames, but once took more?** It's kept, and that one time is its only finish. So if one load of 9 seconds wasn't removed, every run is planned as 9 seconds slower, and a target that a run of yours could beat may be called unbeatable.
-- **What if the `Offset` was changed partway through the history?** The file has only today's, so it's taken off every attempt. If it was raised, older attempts look that much faster in the first section. `--last` can leave them out.
-
 ## Rules that must always hold
 1. Tying my target never counts as beating it.
 2. If I'm told to continue at some time, I'm told to continue at any faster one.

@@ -86,10 +86,17 @@ A split around a load takes no game time. On either clock, a section that has no
 
 LiveSplit keeps no game time for a reset, so resets still go by real time. Attempt 2 was reset 2 seconds after Forest, and its 7 seconds of loading in Forest don't make that a failure in Mines. A failure's length includes any loads in the section that it failed, and is capped at your slowest finish there in game time.
 
+## Limits
+- One stray time in a load's section keeps that section, and becomes its only finish. If one load of 9 seconds wasn't removed, every run is planned as 9 seconds slower, and a target that you could beat may be called unbeatable.
+- A changed `Offset` is applied to older attempts too, since the file has only today's. If you raised it, they look that much faster in the first section. `--last` can leave them out.
+- A stray time counts in full. A split that you hit early by accident becomes your best time there, and a break with the timer running becomes a slow finish that adds to the expected play.
+- A long or widely spread route can take minutes and gigabytes, and nothing is printed meanwhile.
+- A plain file that's cut short is read as a shorter route, so check that the table has all your sections.
+
 ## What's proved
 The proofs of the advice start from the sections as they were read, and stop at the numbers that are handed over to be printed. They don't rule out a panic. They take sections to be independent, and each counted try to be equally likely, as src/strategies.stet defines.
 
-**Nothing proves that the counted tries are a fair picture of your play.** The limits given above can change the advice, as can the open questions in NOTES.md.
+**Nothing proves that the counted tries are a fair picture of your play.** The limits given above can change the advice.
 
 These hold whatever Go answers:
 - A target is called unbeatable exactly when no choice of counted finishes adds up to less, with any positive `Offset`. A tie isn't enough. The reason that's given is true: it's your sum of best, or a section with no counted finish.
