@@ -1,216 +1,11 @@
-import unicode
-import server/scenarios { CommandResult, run_command, write_file }
-
-fn with_tool(scene: fn()) {
-  scenarios.run(main, autostart: false, files: [("times", "Cave: 10 20\nBoss: 100 110\n")], scene)
+import server/scenarios { CommandResult, run_command }
+import ./end_to_end/helpers {
+  expected_date, expected_time, refusal, run_livesplit, unbeatable, with_tool,
 }
-
-test "it prints a cutoff for each checkpoint, and a section to practice" with scenarios {
-  stdout = """
-    Continue if the run's total frames are at or under the cutoff. Otherwise reset.
-
-    Checkpoint     Cutoff      Timer  Behind best
-    Cave               10   1:40.000           +0
-    Boss (finish)     120  20:00.000          +10
-
-    Expected play: 0.48 hours (172.0 frames), over 2.0 attempts.
-    Practice: Cave. If 1 try in 10 there became your best time,
-    expected play would fall to 0.45 hours (161.6 frames).
-
-    """
-
-  with_tool(() => {
-    expect run_command("times --target 121 --restart 37 --fps 0.1") == CommandResult { stdout }
-  })
-}
-
-test "the target and the delay can be clock times" with scenarios {
-  stdout = """
-    Continue if the run's total frames are at or under the cutoff. Otherwise reset.
-
-    Checkpoint      Cutoff     Timer  Behind best
-    Forest            5714  1:35.329         +314
-    Mines (finish)   14714  4:05.479         +314
-
-    Expected play: 0.15 hours (33274.6 frames), over 2.4 attempts.
-    Practice: Mines. If 1 try in 10 there became your best time,
-    expected play would fall to 0.14 hours (29326.3 frames).
-
-    """
-
-  with_tool(() => {
-    input = "Forest: 5400 5460 5700\nMines: 9000 9180 9600 x2100\n"
-    expect run_command("- --target 0:04:05.5 --restart 0:25 --fps 59.94", input)
-      == CommandResult { stdout }
-  })
-}
-
-test "the largest target is planned for, though there's nothing to practice" with scenarios {
-  with_tool(() => {
-    most = Int.max_value()
-    result = run_command("- --target {most} --restart {most}", input: "A: 1\nB: {most - 2}")
-    expect result.exit_code == 0 and result.stdout.contains("B (finish)  {most - 1}")
-    expect result.stdout.ends_with("1.0 attempts.\nPractice: no section would save any time.\n")
-  })
-}
-
-fn unbeatable(ending: Str) -> CommandResult {
-  CommandResult {
-    exit_code: 1,
-    stdout: "The recorded sections can't beat the target of {ending}.\n",
-  }
-}
-
-test "a target that's out of reach is reported, with the reason" with scenarios {
-  with_tool(() => {
-    expect run_command("times --target 110 --restart 0")
-      == unbeatable("110: the best times only tie it")
-    expect run_command("times --target 0 --restart 0")
-      == unbeatable("0: the best times add up to 110")
-    expect run_command("- --target 99 --restart 0", input: "Cave: 1\nBoss: x5")
-      == unbeatable("99: Boss has never been finished")
-  })
-}
-
-fn refusal(message: Str) -> CommandResult {
-  CommandResult { exit_code: 2, stderr: "when-to-reset: {message}\n" }
-}
-
-test "bad times are refused" with scenarios {
-  with_tool(() => {
-    expect run_command("lost --target 9 --restart 0") == refusal(`"lost": no such file or folder`)
-    expect run_command("- --target 9 --restart 0") == refusal("there are no sections")
-    expect run_command("- --target 9 --restart 0", input: "\nCave: 1.5")
-      == refusal("line 2: expected whole frames, such as 1200 or x400, but found 1.5")
-  })
-}
-
-test "a bad option is refused by its name" with scenarios {
-  (options, name) = each(
-    ("--restart 0", "--target"),
-    ("--target 120.5 --restart 0", "--target"),
-    ("--target 121 --restart -1", "--restart"),
-    ("--target 121 --restart 0 --fps 0", "--fps"),
-    ("--target 121 --restart 0 --last 1", "--last"),
-    ("--target 2:40 --restart 0:15 --game-time", "--livesplit"),
-    ("--restart 0:15 --game-time", "--livesplit"),
-    ("--livesplit --restart 0 --last 0", "--last"),
-    ("--livesplit --restart 0 --last -1", "--last"),
-    ("--target 1:60 --restart 0", "--target"),
-    ("--target 121 --restart 0:5", "--restart"),
-    ("--target 1000:00:00 --restart 0 --fps 9000000000000", "--target"),
-    ("--target 121 --restart 1000:00:00 --fps 9000000000000", "--restart"),
-  )
-
-  with_tool(() => {
-    result = run_command("times {options}")
-    expect result.exit_code == 2 and result.stdout == "" and result.stderr.lines()[0].contains(name)
-  })
-}
-
-test "a name in the advice can't send escapes to the terminal" with scenarios {
-  with_tool(() => {
-    result = run_command("- --target 3 --restart 0", input: "A\u{1b}[2J: 1 2")
-    expect result.exit_code == 0 and not result.stdout.has(0x1b)
-    expect result.stdout.count("A\u{fffd}[2J") == 2  // in the table, and as the one to practice
-  })
-}
-
-test "times that fill an Int are planned for exactly" with scenarios {
-  with_tool(() => {
-    (most, third) = (Int.max_value(), Int.max_value() / 3)
-    input = "A: 1 {third} x{third}\nB: {third - 1} 1"
-    result = run_command("- --target {third + 1} --restart {most}", input)
-
-    // Two of the six runs start fast, and win. The two that start slowly can only tie, at best.
-    expect result.exit_code == 0 and result.stdout.contains(" {third - 1} ")
-    expect result.stdout.contains(
-      "({i128(most) * 2 + i128(third) * 5 / 2 + 1}.0 frames), over 3.0 attempts"
-    )
-  })
-}
-
-test "each kind of bad line is explained" with scenarios {
-  (input, message) = each(
-    ("Cave 10", "line 1: expected a name, a colon and a space, as in `Forest: 1200 x400`"),
-    ("Cave: 1\nCave: 2", "line 2: an earlier section has the same name"),
-    ("Cave:", "line 1: a section needs at least one time or failure"),
-    ("Cave: 0", "line 1: a section can't be finished in 0 frames"),
-    ("Cave: 1 {Int.max_value()}", "line 1: the times add up to more than {Int.max_value()} frames"),
-  )
-
-  with_tool(() => {
-    expect run_command("- --target 9 --restart 0", input) == refusal(message)
-  })
-}
-
-test "files that are joined give one route, though each has a byte-order mark" with scenarios {
-  with_tool(() => {
-    input = "\u{feff}# Attempts: 9\nCave: 10 20\n" + "\u{feff}# Attempts: 8\nBoss: 100 110\n"
-    expect run_command("- --target 121 --restart 37", input)
-      == run_command("times --target 121 --restart 37")
-  })
-}
-
-test "names that are lost to their encoding aren't called the same" with scenarios {
-  with_tool(() => {
-    // These are Лес and Дом in Windows-1251.
-    forest: [u8] = [0xcb, 0xe5, 0xf1]
-    house: [u8] = [0xc4, 0xee, 0xec]
-    write_file("russian", concat([forest, ": 10 20\n", house, ": 100 110\n"]))
-    expect run_command("russian --target 121 --restart 37") == refusal(
-      "line 2: this name would be shown like an earlier one,"
-        + " so use UTF-8 with no control characters"
-    )
-  })
-}
-
-fn as_seen(text: Str) -> Text {
-  unicode.trim(unicode.split_where(text, unicode.is_default_ignorable).join(""))
-}
-
-// How a name may end, and how that should look in the advice.
-const odd_endings: List<(List<u8>, Text)> = [
-  ([], ""),
-  (copy " \u{200b}".bytes, ""),
-  (copy "\u{200f}".bytes, ""),
-  (copy "é".bytes, "é"),
-  (copy "\u{202e}".bytes, "\u{fffd}"),
-  ([0x01], "\u{fffd}"),
-  ([0x1b], "\u{fffd}"),
-  ([0xe8], "\u{fffd}"),
-  ([0xe9], "\u{fffd}"),
-]
-
-test "names are refused just when the advice couldn't tell them apart" with scenarios {
-  (first, first_seen) = each(odd_endings)
-  (second, second_seen) = each(odd_endings)
-  with_tool(() => {
-    write_file("odd", concat(["A", first, ": 1 2\nA", second, ": 1"]))
-    result = run_command("odd --target 9 --restart 0")
-    if first_seen == second_seen {
-      expect result.exit_code == 2
-      expect result.stderr.contains(if first_seen == "\u{fffd}" { "UTF-8" } else { "same name" })
-    } else {
-      lines = result.stdout.lines()
-      expect as_seen(lines[3].cut_text("  ").0) == "A{first_seen}"
-      expect as_seen(lines[4].cut_text("(finish)").0) == "A{second_seen}"
-      expect as_seen(lines[7].cut('.').0) == "Practice: A{first_seen}"
-    }
-  })
-}
-
-const whole_file: Str = embed "samples/whole_file.lss"
-const resets: Str = embed "samples/resets.lss"
-const slump: Str = embed "samples/slump.lss"
-const skips: Str = embed "samples/skips.lss"
-const one_run: Str = embed "samples/one_run.lss"
-const no_best: Str = embed "samples/no_best.lss"
-const bad_time: Str = embed "samples/bad_time.lss"
-
-fn run_livesplit(file: Str, options: Str) -> CommandResult {
-  write_file("run.lss", file)
-  run_command("run.lss --livesplit {options}")
+import ./end_to_end/samples {
+  added_split, bad_game_time, bad_time, credits, deleted_times, late_game_time, late_timer,
+  load_split, loads, loads_one_run, loads_skips, no_best, no_game_best, no_game_times,
+  offset_too_slow, one_run, patchy_game_time, resets, skips, slump, whole_file,
 }
 
 test "a file is read as LiveSplit writes it" with scenarios {
@@ -307,9 +102,6 @@ test "the Personal Best is only needed if there's no --target" with scenarios {
   })
 }
 
-const expected_time = "expected a time such as 00:01:30.5, of at most 29,000 years, but found"
-const expected_date = "expected a date such as 12/31/2026 23:56:00, but found"
-
 test "a bad LiveSplit file is refused, with the place that's at fault" with scenarios {
   (file, message) = each<(Text, Text)>(
     (no_best, "the last section has no Personal Best, so give a --target"),
@@ -390,13 +182,6 @@ test "--last goes by the file's order, and keeps all if there are fewer" with sc
       == run_livesplit(slump, "--restart 0")
   })
 }
-
-const loads: Str = embed "samples/loads.lss"
-const loads_one_run: Str = embed "samples/loads_one_run.lss"
-const loads_skips: Str = embed "samples/loads_skips.lss"
-const no_game_best: Str = embed "samples/no_game_best.lss"
-const no_game_times: Str = embed "samples/no_game_times.lss"
-const bad_game_time: Str = embed "samples/bad_game_time.lss"
 
 test "--game-time takes the finishes and the Personal Best from the game's clock" with scenarios {
   stdout = """
@@ -614,8 +399,6 @@ test "skipping a split and then resetting fails the skipped section" with scenar
   })
 }
 
-const late_game_time: Str = embed "samples/late_game_time.lss"
-
 test "attempts from before game time was set up add no failures" with scenarios {
   stdout = """
     Attempts: 13. Finishes: 5. Failures: 2. Target: 7260 (2:01.000, game time).
@@ -637,8 +420,6 @@ test "attempts from before game time was set up add no failures" with scenarios 
       == CommandResult { stdout }
   })
 }
-
-const added_split: Str = embed "samples/added_split.lss"
 
 test "attempts from before a split was added add no failures beside it" with scenarios {
   stdout = """
@@ -662,8 +443,6 @@ test "attempts from before a split was added add no failures beside it" with sce
   })
 }
 
-const patchy_game_time: Str = embed "samples/patchy_game_time.lss"
-
 test "a failure goes by the nearest kept attempt that passed its section" with scenarios {
   stdout = """
     Attempts: 9. Finishes: 5. Failures: 4. Target: 7200 (2:00.000, game time).
@@ -685,8 +464,6 @@ test "a failure goes by the nearest kept attempt that passed its section" with s
       == CommandResult { stdout }
   })
 }
-
-const deleted_times: Str = embed "samples/deleted_times.lss"
 
 test "deleting a time adds no failure" with scenarios {
   stdout = """
@@ -735,8 +512,6 @@ test "the dates aren't needed of an attempt that finished, or has a deleted time
   })
 }
 
-const late_timer: Str = embed "samples/late_timer.lss"
-
 test "a positive Offset isn't play, but the cutoffs have it in" with scenarios {
   stdout = """
     Attempts: 5. Finishes: 8. Failures: 0. Target: 14460 (4:01.000).
@@ -757,8 +532,6 @@ test "a positive Offset isn't play, but the cutoffs have it in" with scenarios {
     expect run_livesplit(late_timer, "--restart 0 --target 4:01") == CommandResult { stdout }
   })
 }
-
-const offset_too_slow: Str = embed "samples/offset_too_slow.lss"
 
 test "the sum of best that's reported has the Offset in" with scenarios {
   stdout = """
@@ -802,8 +575,6 @@ test "an Offset is refused only if its own frames don't fit" with scenarios {
   })
 }
 
-const load_split: Str = embed "samples/load_split.lss"
-
 test "a split around a load is left out, and doesn't make the target unbeatable" with scenarios {
   stdout = """
     Attempts: 3. Finishes: 5. Failures: 0. Target: 7200 (2:00.000, game time).
@@ -824,8 +595,6 @@ test "a split around a load is left out, and doesn't make the target unbeatable"
     expect run_livesplit(load_split, "--game-time --restart 0") == CommandResult { stdout }
   })
 }
-
-const credits: Str = embed "samples/credits.lss"
 
 test "if the last section is left out, the one before it is the finish" with scenarios {
   stdout = """

@@ -1,0 +1,59 @@
+// How sections' names are shown, and told apart.
+import unicode
+import server/scenarios { run_command }
+import ./helpers { refusal, run_plain, with_tool }
+
+fn as_seen(text: Str) -> Text {
+  unicode.trim(unicode.split_where(text, unicode.is_default_ignorable).join(""))
+}
+
+// How a name may end, and how that should look in the advice.
+const odd_endings: List<(List<u8>, Text)> = [
+  ([], ""),
+  (copy " \u{200b}".bytes, ""),
+  (copy "\u{200f}".bytes, ""),
+  (copy "é".bytes, "é"),
+  (copy "\u{202e}".bytes, "\u{fffd}"),
+  ([0x01], "\u{fffd}"),
+  ([0x1b], "\u{fffd}"),
+  ([0xe8], "\u{fffd}"),
+  ([0xe9], "\u{fffd}"),
+]
+
+test "a name in the advice can't send escapes to the terminal" with scenarios {
+  with_tool(() => {
+    result = run_command("- --target 3 --restart 0", input: "A\u{1b}[2J: 1 2")
+    expect result.exit_code == 0 and not result.stdout.has(0x1b)
+    expect result.stdout.count("A\u{fffd}[2J") == 2  // in the table, and as the one to practice
+  })
+}
+
+test "names that are lost to their encoding aren't called the same" with scenarios {
+  with_tool(() => {
+    // These are Лес and Дом in Windows-1251.
+    forest: [u8] = [0xcb, 0xe5, 0xf1]
+    house: [u8] = [0xc4, 0xee, 0xec]
+    file = concat([forest, ": 10 20\n", house, ": 100 110\n"])
+    expect run_plain(file, "--target 121 --restart 37") == refusal(
+      "line 2: this name would be shown like an earlier one,"
+        + " so use UTF-8 with no control characters"
+    )
+  })
+}
+
+test "names are refused just when the advice couldn't tell them apart" with scenarios {
+  (first, first_seen) = each(odd_endings)
+  (second, second_seen) = each(odd_endings)
+  with_tool(() => {
+    result = run_plain(concat(["A", first, ": 1 2\nA", second, ": 1"]), "--target 9 --restart 0")
+    if first_seen == second_seen {
+      expect result.exit_code == 2
+      expect result.stderr.contains(if first_seen == "\u{fffd}" { "UTF-8" } else { "same name" })
+    } else {
+      lines = result.stdout.lines()
+      expect as_seen(lines[3].cut_text("  ").0) == "A{first_seen}"
+      expect as_seen(lines[4].cut_text("(finish)").0) == "A{second_seen}"
+      expect as_seen(lines[7].cut('.').0) == "Practice: A{first_seen}"
+    }
+  })
+}
