@@ -3,31 +3,9 @@ import ./end_to_end/helpers {
   expected_date, expected_time, refusal, run_livesplit, unbeatable, with_tool,
 }
 import ./end_to_end/samples {
-  added_split, bad_game_time, bad_time, credits, deleted_times, late_game_time, late_timer,
-  load_split, loads, loads_one_run, loads_skips, no_best, no_game_best, no_game_times,
-  offset_too_slow, one_run, patchy_game_time, resets, skips, slump, whole_file,
-}
-
-test "a file is read as LiveSplit writes it" with scenarios {
-  stdout = """
-    Attempts: 7. Finishes: 16. Failures: 2. Target: 25800 (7:10.000).
-
-    Continue if the run's total frames are at or under the cutoff. Otherwise reset.
-
-    Checkpoint          Cutoff     Timer  Behind best
-    1. Forest             5669  1:34.483         +269
-    2. Mines & Tower     14999  4:09.983         +599
-    3. Dragon (finish)   25799  7:09.983         +599
-
-    Expected play: 0.74 hours (160507.1 frames), over 9.5 attempts.
-    Practice: 3. Dragon. If 1 try in 10 there became your best time,
-    expected play would fall to 0.57 hours (122403.8 frames).
-
-    """
-
-  with_tool(() => {
-    expect run_livesplit("\u{feff}{whole_file}", "--restart 0:15") == CommandResult { stdout }
-  })
+  added_split, both_clocks, game_only, real_only, bad_game_time, bad_time, credits, deleted_times,
+  late_game_time, late_timer, load_split, loads, loads_one_run, loads_skips, no_best, no_game_best,
+  no_game_times, offset_too_slow, one_run, patchy_game_time, resets, skips, slump, whole_file,
 }
 
 test "a stay allows for the offset, pauses and timers left running" with scenarios {
@@ -51,243 +29,6 @@ test "a stay allows for the offset, pauses and timers left running" with scenari
   })
 }
 
-test "a LiveSplit file may have skipped splits, stray times and any names" with scenarios {
-  stdout = """
-    Attempts: 6. Finishes: 15. Failures: 0. Target: 5880 (1:38.000).
-
-    Continue if the run's total frames are at or under the cutoff. Otherwise reset.
-
-    Checkpoint        Cutoff     Timer  Behind best
-    1. #1 Boss           659  0:10.983         +119
-    2. Act 2: Boss      1799  0:29.983         +179
-    3. Boss             3599  0:59.983         +239
-    4. Boss (finish)    5879  1:37.983         +239
-
-    Expected play: 0.10 hours (21870.0 frames), over 7.5 attempts.
-    Practice: 4. Boss. If 1 try in 10 there became your best time,
-    expected play would fall to 0.09 hours (19849.1 frames).
-
-    """
-
-  with_tool(() => {
-    expect run_command("- --livesplit --restart 120 --target 1:38", input: skips)
-      == CommandResult { stdout }
-  })
-}
-
-test "repeating a personal best only ties it" with scenarios {
-  with_tool(() => {
-    expect run_livesplit(one_run, "--restart 0") == CommandResult {
-      exit_code: 1,
-      stdout: "Attempts: 1. Finishes: 3. Failures: 0. Target: 1802 (0:30.033).\n\n"
-        + unbeatable("1802: the best times only tie it").stdout,
-    }
-
-    fps = each("0.5", "24", "29.97", "59.94", "60.0988", "1000", "12345.678901")
-    expect run_livesplit(one_run, "--restart 0 --fps {fps}").stdout.ends_with("only tie it.\n")
-  })
-}
-
-test "the Personal Best is only needed if there's no --target" with scenarios {
-  (best, message) = each(
-    ("", "the last section has no Personal Best, so give a --target"),
-    ("-00:00:01", `section "3. C": the Personal Best is negative or too large, so give a --target`),
-    ("soon", `section "3. C", Personal Best: ` + "{expected_time} soon"),
-  )
-
-  with_tool(() => {
-    file = one_run.replace("00:00:30.0250000", best)
-    expect run_livesplit(file, "--restart 0") == refusal(message)
-    expect run_livesplit(file, "--restart 0 --target 1803").exit_code == 0
-  })
-}
-
-test "a bad LiveSplit file is refused, with the place that's at fault" with scenarios {
-  (file, message) = each<(Text, Text)>(
-    (no_best, "the last section has no Personal Best, so give a --target"),
-    (bad_time, `section "2. Boss", attempt 2: ` + "{expected_time} 00:00:3x"),
-    (
-      bad_time.replace("00:00:3x", "10675200.00:00:00"),
-      `section "2. Boss", attempt 2: ` + "{expected_time} 10675200.00:00:00",
-    ),
-    (bad_time.replace(`Attempt id="2"`, `Attempt id="1"`), "two attempts have the id 1"),
-    (bad_time.replace(`Time id="2"`, `Time id="1"`), `section "1. Cave": two times have the id 1`),
-    (resets.replace("-00:00:02", "2"), "the run's Offset: {expected_time} 2"),
-    (one_run.replace("<Offset>00:00:00", "<Offset>x"), "the run's Offset: {expected_time} x"),
-    (resets.replace("00:05:00<", "5<"), "attempt 5, PauseTime: {expected_time} 5"),
-    (resets.replace("12/31/2026 23:58:40", "later"), "attempt 3: {expected_date} later"),
-    (resets.replace("12/31/2026 23:58:55", "soon"), "attempt 4: {expected_date} soon"),
-    ("<Run />", "there are no segments"),
-    ("<Run>", "the XML is malformed: the file ends before </Run>, on line 1, column 6"),
-  )
-
-  with_tool(() => {
-    expect run_livesplit(file, "--restart 0:10") == refusal(message)
-  })
-}
-
-test "times are refused if their frames don't fit" with scenarios {
-  with_tool(() => {
-    file = one_run.replace("00:00:10.0110000", "20.00:00:00")
-    expect run_livesplit(file, "--restart 0 --fps 9000000000000") == refusal(
-      `section "3. C", attempt 1: ` + "the times add up to more than {Int.max_value()} frames"
-    )
-  })
-}
-
-test "a time or date that isn't needed may be anything" with scenarios {
-  (file, before, after) = each<(Str, Str, Str)>(
-    (resets, "12/31/2026 23:56:52", "a finished attempt's date"),
-    (resets, "00:00:50", "an attempt's own time"),
-    (
-      resets,
-      `<Attempt id="8" />`,
-      `<Attempt id="8" started="x"><PauseTime>x</PauseTime></Attempt>`,
-    ),
-    (resets, `<Attempt id="8" />`, `<Attempt id="8" started="" ended="01/02/2027 12:12:50" />`),
-    (one_run, "00:00:20.0140000", "an earlier section's Personal Best"),
-    (skips, "00:00:04", "no attempt's time"),
-    (whole_file, "00:01:23.7000000", "game time"),
-  )
-
-  with_tool(() => {
-    expect file.contains(before)
-    expect run_livesplit(file.replace(before, after), "--restart 0")
-      == run_livesplit(file, "--restart 0")
-  })
-}
-
-test "--last drops the earlier attempts, but not the Personal Best" with scenarios {
-  expected = CommandResult {
-    exit_code: 1,
-    stdout: "Attempts: 2. Finishes: 3. Failures: 1. Target: 2700 (1:30.000).\n\n"
-      + unbeatable("2700: 3. Boss has never been finished").stdout,
-  }
-
-  with_tool(() => {
-    options = "--restart 0:10 --fps 30 --last 2"
-    expect run_livesplit(slump, options) == expected
-    expect run_livesplit(slump.replace("00:00:42", "dropped"), options) == expected
-    expect run_livesplit(slump.replace(`Attempt id="2"`, `Attempt id="1"`), options)
-      == refusal("two attempts have the id 1")
-  })
-}
-
-test "--last goes by the file's order, and keeps all if there are fewer" with scenarios {
-  with_tool(() => {
-    renumbered = slump.replace(`id="1"`, `id="9"`)
-    expect run_livesplit(renumbered, "--restart 0 --last 3")
-      == run_livesplit(slump, "--restart 0 --last 3")
-    expect run_livesplit(slump, "--restart 0 --last {each(4, 5, Int.max_value())}")
-      == run_livesplit(slump, "--restart 0")
-  })
-}
-
-test "--game-time takes the finishes and the Personal Best from the game's clock" with scenarios {
-  stdout = """
-    Attempts: 6. Finishes: 12. Failures: 2. Target: 21810 (6:03.500, game time).
-
-    Continue if the run's total frames are at or under the cutoff. Otherwise reset.
-
-    Checkpoint          Cutoff     Timer  Behind best
-    1. Forest             5534  1:32.233         +134
-    2. Mines             14519  4:01.983         +164
-    3. Dragon (finish)   21809  6:03.483         +164
-
-    Expected play: 0.44 hours (95805.0 frames), over 6.9 attempts.
-    Practice: 2. Mines. If 1 try in 10 there became your best time,
-    expected play would fall to 0.39 hours (84252.8 frames).
-
-    """
-
-  with_tool(() => {
-    expect run_livesplit(loads, "--game-time --restart 0:15") == CommandResult { stdout }
-  })
-}
-
-test "without --game-time, the game times make no difference" with scenarios {
-  stdout = """
-    Attempts: 6. Finishes: 12. Failures: 2. Target: 23430 (6:30.500).
-
-    Continue if the run's total frames are at or under the cutoff. Otherwise reset.
-
-    Checkpoint          Cutoff     Timer  Behind best
-    1. Forest             5999  1:39.983         +269
-    2. Mines             15839  4:23.983         +629
-    3. Dragon (finish)   23429  6:30.483         +629
-
-    Expected play: 0.18 hours (38856.3 frames), over 2.2 attempts.
-    Practice: 3. Dragon. If 1 try in 10 there became your best time,
-    expected play would fall to 0.17 hours (36980.6 frames).
-
-    """
-
-  file = each<Text>(
-    loads,
-    loads.replace("<GameTime>", "<GameTime>x"),
-    loads.replace("GameTime", "Other"),
-  )
-  with_tool(() => {
-    expect run_livesplit(file, "--restart 0:15") == CommandResult { stdout }
-  })
-}
-
-test "repeating a personal best only ties it in game time" with scenarios {
-  with_tool(() => {
-    expect run_livesplit(loads_one_run, "--game-time --restart 0:10 --fps 59.94") == CommandResult {
-      exit_code: 1,
-      stdout: "Attempts: 1. Finishes: 3. Failures: 0. Target: 10789 (2:59.997, game time).\n\n"
-        + unbeatable("10789: the best times only tie it").stdout,
-    }
-  })
-}
-
-test "a time with no game time is a skipped split" with scenarios {
-  stdout = """
-    Attempts: 4. Finishes: 8. Failures: 0. Target: 13560 (3:46.000, game time).
-
-    Continue if the run's total frames are at or under the cutoff. Otherwise reset.
-
-    Checkpoint          Cutoff     Timer  Behind best
-    1. Forest             3689  1:01.483          +89
-    2. Mines              9209  2:33.483         +179
-    3. Dragon (finish)   13559  3:45.983         +179
-
-    Expected play: 0.15 hours (32090.0 frames), over 3.0 attempts.
-    Practice: 3. Dragon. If 1 try in 10 there became your best time,
-    expected play would fall to 0.13 hours (29100.0 frames).
-
-    """
-
-  with_tool(() => {
-    expect run_livesplit(loads_skips, "--game-time --restart 600 --target 3:46 --last 4")
-      == CommandResult { stdout }
-  })
-}
-
-test "--game-time is refused if a game time that it needs is missing or bad" with scenarios {
-  no_times = "no kept attempt has a game time, so leave out --game-time"
-  in_mines = `section "2. Mines", attempt 2: ` + expected_time
-  (file, options, message) = each<(Text, Text, Text)>(
-    (no_game_best, "", "the last section's Personal Best has no game time, so give a --target"),
-    (no_game_times, "--target 2:40", no_times),
-    (no_game_times, "", no_times),
-    (loads.replace(`Attempt id="6"`, `Attempt id="7"`), "--last 1", no_times),
-    (loads.replace("AttemptHistory", "Other"), "", no_times),
-    (bad_game_time, "", "{in_mines} 1m34s"),
-    (bad_game_time.replace("1m34s", "10675200.00:00:00"), "", "{in_mines} 10675200.00:00:00"),
-    (
-      loads.replace("00:06:03.5000000", "soon"),
-      "",
-      `section "3. Dragon", Personal Best: ` + "{expected_time} soon",
-    ),
-  )
-
-  with_tool(() => {
-    expect run_livesplit(file, "--game-time --restart 0:15 {options}") == refusal(message)
-  })
-}
-
 // Attempt 1 finishes. Attempt 2 has the given times, and ends when the timer shows `timer`.
 fn with_attempt(cave: Str, boss: Str, timer: Str) -> Text {
   """
@@ -307,10 +48,6 @@ fn segment(name: Str, second_time: Str) -> Text {
     </SegmentHistory></Segment>
     """
 }
-
-fn real_only(time: Str) -> Text { "<RealTime>{time}</RealTime>" }
-fn game_only(time: Str) -> Text { "<GameTime>{time}</GameTime>" }
-fn both_clocks(real: Str, game: Str) -> Text { real_only(real) + game_only(game) }
 
 test "with --game-time, resets still go by the real clock" with scenarios {
   split = both_clocks("00:00:40", "00:00:25")
@@ -334,33 +71,6 @@ test "with --game-time, resets still go by the real clock" with scenarios {
     advice = run_livesplit(file, "--game-time {options}").stdout.cut_text("\n\n").1
     plain = run_command("- {options}", input: "1. Cave: {cave_tries}\n2. Boss: {boss_tries}")
     expect plain.exit_code == 0 and advice == plain.stdout
-  })
-}
-
-test "with --game-time, a real time is only needed for a stay" with scenarios {
-  options = "--game-time --restart 0:15"
-  with_tool(() => {
-    // These are from a finished attempt, one with no dates, and the Personal Best.
-    unneeded = each("00:02:40", "00:02:09", "00:01:41.2500000", "00:06:30.5000000")
-    expect loads.contains(real_only(unneeded))
-    expect run_livesplit(loads.replace(real_only(unneeded), real_only("x")), options)
-      == run_livesplit(loads, options)
-    expect run_livesplit(loads.replace("00:02:38", "x"), options)
-      == refusal(`section "2. Mines", attempt 4: ` + "{expected_time} x")
-  })
-}
-
-test "a game time that isn't needed may be anything" with scenarios {
-  (time, options) = each(
-    ("00:01:30.5000000", "--last 5"),
-    ("00:06:03.5000000", "--target 6:04"),
-    ("00:04:01.5000000", ""),
-  )
-  with_tool(() => {
-    all = "--game-time --restart 0:15 {options}"
-    result = run_livesplit(loads.replace(game_only(time), game_only("x")), all)
-    expect loads.contains(game_only(time)) and result.exit_code == 0
-    expect result == run_livesplit(loads, all)
   })
 }
 

@@ -22,3 +22,8 @@ pub const resets: Str = embed "samples/resets.lss"
 pub const skips: Str = embed "samples/skips.lss"
 pub const slump: Str = embed "samples/slump.lss"
 pub const whole_file: Str = embed "samples/whole_file.lss"
+
+// A time as it's written in a LiveSplit file.
+pub fn real_only(time: Str) -> Text { "<RealTime>{time}</RealTime>" }
+pub fn game_only(time: Str) -> Text { "<GameTime>{time}</GameTime>" }
+pub fn both_clocks(real: Str, game: Str) -> Text { real_only(real) + game_only(game) }
