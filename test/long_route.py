@@ -124,6 +124,6 @@ wanted = [
     f"expected play would fall to {play_time(practiced_frames)}.",
 ]
 
-# src/main.tests checks how the columns line up.
+# src/end_to_end/advice.tests checks how the columns line up.
 printed = [" ".join(line.split()) for line in output.splitlines()]
 assert printed == wanted, "\n".join([output, "should be", *wanted])
