@@ -1,7 +1,7 @@
 // What's printed for a route: the cutoffs, or why the target can't be beaten.
 import server/scenarios { CommandResult, run_command }
 import ./helpers { run_plain, unbeatable, with_tool }
-import ./samples { cave_and_boss }
+import ./samples { close_call, cave_and_boss }
 
 test "it prints a cutoff for each checkpoint, and a section to practice" with scenarios {
   stdout = """
@@ -20,6 +20,44 @@ test "it prints a cutoff for each checkpoint, and a section to practice" with sc
   with_tool(() => {
     expect run_plain(cave_and_boss, "--target 121 --restart 37 --fps 0.1")
       == CommandResult { stdout }
+  })
+}
+
+test "a run is continued when resetting is exactly as good" with scenarios {
+  stdout = """
+    Continue if the run's total frames are at or under the cutoff. Otherwise reset.
+
+    Checkpoint     Cutoff     Timer  Behind best
+    Cave             1200  0:20.000         +600
+    Boss (finish)    7260  2:01.000         +600
+
+    Expected play: 0.05 hours (10440.0 frames), over 1.3 attempts.
+    Practice: Cave. If 1 try in 10 there became your best time,
+    expected play would fall to 0.05 hours (9991.0 frames).
+
+    """
+
+  with_tool(() => {
+    expect run_plain(close_call, "--target 7261 --restart 2280") == CommandResult { stdout }
+  })
+}
+
+test "that run is reset if restarting is one frame quicker" with scenarios {
+  stdout = """
+    Continue if the run's total frames are at or under the cutoff. Otherwise reset.
+
+    Checkpoint     Cutoff     Timer  Behind best
+    Cave              600  0:10.000           +0
+    Boss (finish)    7260  2:01.000         +600
+
+    Expected play: 0.05 hours (10439.0 frames), over 2.0 attempts.
+    Practice: Cave. If 1 try in 10 there became your best time,
+    expected play would fall to 0.05 hours (9806.5 frames).
+
+    """
+
+  with_tool(() => {
+    expect run_plain(close_call, "--target 7261 --restart 2279") == CommandResult { stdout }
   })
 }
 

@@ -2,8 +2,8 @@
 import server/scenarios { CommandResult, run_command }
 import ./helpers { run_livesplit, with_tool }
 import ./samples {
-  added_split, both_clocks, deleted_times, game_only, late_game_time, patchy_game_time, real_only,
-  resets,
+  added_split, both_clocks, deleted_times, game_only, late_game_time, one_skip, patchy_game_time,
+  real_only, resets,
 }
 
 // Attempt 1 finishes. Attempt 2 has the given times, and ends when the timer shows `timer`.
@@ -200,5 +200,28 @@ test "a failure goes by the nearest kept attempt that passed its section" with s
   with_tool(() => {
     expect run_livesplit(patchy_game_time, "--game-time --restart 0:10 --target 2:00 --last 9")
       == CommandResult { stdout }
+  })
+}
+
+test "a skipped split hides the failures beside it, until each section is next finished"
+    with scenarios {
+  stdout = """
+    Attempts: 7. Finishes: 8. Failures: 3. Target: 10800 (3:00.000).
+
+    Continue if the run's total frames are at or under the cutoff. Otherwise reset.
+
+    Checkpoint         Cutoff     Timer  Behind best
+    1. Forest            3659  1:00.983         +119
+    2. Mines             7259  2:00.983         +119
+    3. Tower (finish)   10799  2:59.983         +119
+
+    Expected play: 0.24 hours (52800.0 frames), over 9.0 attempts.
+    Practice: 1. Forest. If 1 try in 10 there became your best time,
+    expected play would fall to 0.21 hours (45960.0 frames).
+
+    """
+
+  with_tool(() => {
+    expect run_livesplit(one_skip, "--restart 0:05") == CommandResult { stdout }
   })
 }

@@ -1,7 +1,7 @@
 // Sections that take no time, such as a split around a load.
 import server/scenarios { CommandResult }
 import ./helpers { run_livesplit, with_tool }
-import ./samples { credits, load_split }
+import ./samples { credits, load_split, no_play }
 
 test "a split around a load is left out, and doesn't make the target unbeatable" with scenarios {
   stdout = """
@@ -43,5 +43,19 @@ test "if the last section is left out, the one before it is the finish" with sce
 
   with_tool(() => {
     expect run_livesplit(credits, "--game-time --restart 0:15") == CommandResult { stdout }
+  })
+}
+
+test "no section is left out if none takes any time" with scenarios {
+  stdout = """
+    Attempts: 1. Finishes: 0. Failures: 0. Target: 300 (0:05.000).
+
+    The recorded sections can't beat the target of 300: 1. Logo has never been finished.
+
+    """
+
+  with_tool(() => {
+    expect run_livesplit(no_play, "--restart 0 --target 0:05")
+      == CommandResult { exit_code: 1, stdout }
   })
 }

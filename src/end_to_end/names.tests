@@ -1,7 +1,8 @@
 // How sections' names are shown, and told apart.
 import unicode
-import server/scenarios { run_command }
-import ./helpers { refusal, run_plain, with_tool }
+import server/scenarios { CommandResult, run_command }
+import ./helpers { refusal, run_livesplit, run_plain, with_tool }
+import ./samples { odd_names }
 
 fn as_seen(text: Str) -> Text {
   unicode.trim(unicode.split_where(text, unicode.is_default_ignorable).join(""))
@@ -25,6 +26,35 @@ test "a name in the advice can't send escapes to the terminal" with scenarios {
     result = run_command("- --target 3 --restart 0", input: "A\u{1b}[2J: 1 2")
     expect result.exit_code == 0 and not result.stdout.has(0x1b)
     expect result.stdout.count("A\u{fffd}[2J") == 2  // in the table, and as the one to practice
+  })
+}
+
+test "a LiveSplit file's names are shown without invisible or control characters" with scenarios {
+  stdout = """
+    Attempts: 3. Finishes: 5. Failures: 1. Target: 7200 (2:00.000).
+
+    Continue if the run's total frames are at or under the cutoff. Otherwise reset.
+
+    Checkpoint         Cutoff     Timer  Behind best
+    1. Cave              3599  0:59.983          +59
+    2. Bo\u{fffd}ss (finish)    7199  1:59.983          +59
+
+    Expected play: 0.19 hours (41340.0 frames), over 9.0 attempts.
+    Practice: 2. Bo\u{fffd}ss. If 1 try in 10 there became your best time,
+    expected play would fall to 0.16 hours (34590.0 frames).
+
+    """
+
+  with_tool(() => {
+    expect run_livesplit(odd_names, "--restart 0") == CommandResult { stdout }
+  })
+}
+
+test "a repeated name is refused by its line, counting comments and blank lines" with scenarios {
+  with_tool(() => {
+    file = "# Any%\nCave: 600 1200\n\n\u{200b}Cave: 6060\n"
+    expect run_plain(file, "--target 7261 --restart 0")
+      == refusal("line 4: an earlier section has the same name")
   })
 }
 

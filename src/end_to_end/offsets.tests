@@ -1,7 +1,7 @@
 // A timer that starts above zero.
 import server/scenarios { CommandResult }
 import ./helpers { refusal, run_livesplit, unbeatable, with_tool }
-import ./samples { late_timer, offset_too_slow }
+import ./samples { late_timer, offset_and_loads, offset_past_target, offset_too_slow }
 
 test "a positive Offset isn't play, but the cutoffs have it in" with scenarios {
   stdout = """
@@ -21,6 +21,27 @@ test "a positive Offset isn't play, but the cutoffs have it in" with scenarios {
 
   with_tool(() => {
     expect run_livesplit(late_timer, "--restart 0 --target 4:01") == CommandResult { stdout }
+  })
+}
+
+test "with --game-time, the Offset is left out of the finishes and the stays" with scenarios {
+  stdout = """
+    Attempts: 5. Finishes: 5. Failures: 2. Target: 9000 (2:30.000, game time).
+
+    Continue if the run's total frames are at or under the cutoff. Otherwise reset.
+
+    Checkpoint         Cutoff     Timer  Behind best
+    1. Forest            5399  1:29.983          +59
+    2. Mines (finish)    8999  2:29.983          +59
+
+    Expected play: 0.22 hours (48120.0 frames), over 12.0 attempts.
+    Practice: 1. Forest. If 1 try in 10 there became your best time,
+    expected play would fall to 0.18 hours (39369.2 frames).
+
+    """
+
+  with_tool(() => {
+    expect run_livesplit(offset_and_loads, "--game-time --restart 0:10") == CommandResult { stdout }
   })
 }
 
@@ -52,6 +73,20 @@ test "with an Offset, a tie is on the timer, and a target that it starts past is
     expect result.exit_code == 1
     expect result.stdout.ends_with(unbeatable("{target}: the best times {why}").stdout)
     expect run_livesplit(offset_too_slow, "--restart 0 --target 8941").exit_code == 0
+  })
+}
+
+test "a target under the Offset is reported as it was given" with scenarios {
+  stdout = """
+    Attempts: 2. Finishes: 4. Failures: 0. Target: 1200 (0:20.000).
+
+    The recorded sections can't beat the target of 1200: the best times add up to 8940.
+
+    """
+
+  with_tool(() => {
+    expect run_livesplit(offset_past_target, "--restart 0 --target 0:20")
+      == CommandResult { exit_code: 1, stdout }
   })
 }
 

@@ -1,0 +1,28 @@
+<?xml version="1.0" encoding="UTF-8"?>
+<Run version="1.7.0">
+  <Offset>00:00:00</Offset>
+  <AttemptHistory>
+    <Attempt id="1" started="12/31/2026 23:56:00" ended="12/31/2026 23:58:00"><RealTime>00:02:00</RealTime></Attempt>
+    <Attempt id="2" started="12/31/2026 23:58:15" ended="01/01/2027 00:00:16"><RealTime>00:02:01</RealTime></Attempt>
+    <Attempt id="3" started="01/01/2027 00:00:31" ended="01/01/2027 00:02:01" />
+  </AttemptHistory>
+  <Segments>
+    <Segment>
+      <Name>​ Cave</Name>
+      <SplitTimes><SplitTime name="Personal Best"><RealTime>00:01:00</RealTime></SplitTime></SplitTimes>
+      <SegmentHistory>
+        <Time id="1"><RealTime>00:01:00</RealTime></Time>
+        <Time id="2"><RealTime>00:00:59</RealTime></Time>
+        <Time id="3"><RealTime>00:01:00</RealTime></Time>
+      </SegmentHistory>
+    </Segment>
+    <Segment>
+      <Name>Bo	ss‏</Name>
+      <SplitTimes><SplitTime name="Personal Best"><RealTime>00:02:00</RealTime></SplitTime></SplitTimes>
+      <SegmentHistory>
+        <Time id="1"><RealTime>00:01:00</RealTime></Time>
+        <Time id="2"><RealTime>00:01:02</RealTime></Time>
+      </SegmentHistory>
+    </Segment>
+  </Segments>
+</Run>
