@@ -2,13 +2,14 @@
 part proofs/attempts
 
 import ./clock { FrameRate, Time, nearest_frame, rounded }
+import ./offsets { Offset }
 import ./route { FinishTime, Frames, Section }
 
 pub data Attempt {
   id: Text,
-  offset: Time = 0,  // the part of each total that's from before the attempt began, so isn't play
-  // The exact total at the end of each section, up to the last that has a time. A split that was
-  // skipped has none.
+  offset: Offset,
+  // What the timer showed at the end of each section, up to the last that has a time. A split that
+  // was skipped has none.
   splits: List<Time?>,
   passed: Size,        // how many sections it got past, which may be more than it has splits for
   stop: Stop? = none,  // if it was reset, and it's known when
@@ -34,19 +35,20 @@ pub fn running_totals(times: [Time?]) -> List<Time?> {
   splits
 }
 
-// `timer` is the real time at the reset, so the times have to be real too, or the stay would take
-// in every load before it.
-pub fn find_stop(real_times: [Time?], offset: Time, timer: Time) -> Stop {
-  claim is_stop_of(result, real_times, offset, timer)
+// `running` is the real time until the reset, so the times have to be real too, or the stay would
+// take in every load before it.
+pub fn find_stop(real_times: [Time?], offset: Offset, running: Time) -> Stop {
+  claim is_stop_of(result, real_times, Time(offset), running)
 
+  timer = offset.timer_after(running)
   splits = running_totals(real_times)
-  last = splits.last() else return Stop { section: 0, stay: timer - offset }
+  last = splits.last() else return Stop { section: 0, stay: timer - offset.start_of_play() }
   Stop { section: splits.size, stay: timer - (last else panic("the last split has a time")) }
 }
 
 // The total as a section began. It's none after a skipped split, or past the end of the attempt.
 fn Attempt.start(self, section: Size) -> Time? {
-  if section == 0 { @offset } else { try @splits.get(section - 1) }
+  if section == 0 { @offset.start_of_play() } else { try @splits.get(section - 1) }
 }
 
 // Rounding the totals, and not each time, keeps the errors from adding up over a run.

@@ -1,6 +1,6 @@
 const ms = clock.second / 1000
 
-fn attempt(times_in_ms: [Int?], stopped_at: Time? = none, offset: Time = 0) -> Attempt {
+fn attempt(times_in_ms: [Int?], stopped_after: Time? = none, offset: Offset = 0) -> Attempt {
   times: List<Time?> = times_in_ms.map(time => time.map(n => ms * n))
   splits = running_totals(times)
   Attempt {
@@ -8,7 +8,7 @@ fn attempt(times_in_ms: [Int?], stopped_at: Time? = none, offset: Time = 0) -> A
     offset,
     splits,
     passed: splits.size,
-    stop: stopped_at.map(timer => find_stop(times, offset, timer)),
+    stop: stopped_after.map(running => find_stop(times, offset, running)),
   }
 }
 
@@ -39,8 +39,8 @@ test "the frames have to fit in an Int" {
 }
 
 // The failures in three sections, where another attempt took 20 seconds over each of the first two.
-fn failures(times_in_ms: [Int?], stopped_at: Time?) -> List<List<Frames>> {
-  both = [attempt([20_000, 20_000]), attempt(times_in_ms, stopped_at)]
+fn failures(times_in_ms: [Int?], stopped_after: Time?) -> List<List<Frames>> {
+  both = [attempt([20_000, 20_000]), attempt(times_in_ms, stopped_after)]
   sections(["A", "B", "C"], both, 10).map(section => section.failures)
 }
 
@@ -80,14 +80,15 @@ test "a failure before anything passed goes by the first attempt that did, and c
 }
 
 test "the first finish is the rounded total less the rounded offset, and at least 1 frame" {
-  history = [12_500, 12_400, 2500, 2499, 1000].map(time => attempt([time], offset: 2400 * ms))
+  history =
+    [12_500, 12_400, 2500, 2499, 1000].map(time => attempt([time], offset: Offset(2400 * ms)))
   expect sections(["A"], history, 1)[0].finishes == [11, 10, 1]
 }
 
 test "only a stay in the first section has the offset taken off, and exactly" {
-  offset = 2400 * ms
-  expect find_stop([none, none], offset, 7399 * ms) == Stop { section: 0, stay: 4999 * ms }
-  expect find_stop([3000 * ms, none], offset, 8000 * ms) == Stop { section: 1, stay: 5000 * ms }
+  offset = Offset(2400 * ms)
+  expect find_stop([none, none], offset, 4999 * ms) == Stop { section: 0, stay: 4999 * ms }
+  expect find_stop([3000 * ms, none], offset, 5600 * ms) == Stop { section: 1, stay: 5000 * ms }
 }
 
 fn kept_names(history: [Attempt]) -> Text {
@@ -98,7 +99,7 @@ test "a section is left out if it has no finish, but took exactly 0 frames" {
   expect kept_names([attempt([1000, 400, 1000])]) == "AC"
   expect kept_names([attempt([0, 1000, 0])]) == "B"
   expect kept_names([attempt([0, 0])]) == "C"
-  expect kept_names([attempt([3000, 1000, 1000], offset: 3000 * ms)]) == "BC"
+  expect kept_names([attempt([3000, 1000, 1000], offset: Offset(3000 * ms))]) == "BC"
   expect kept_names([attempt([2000, -1000, 1000]), attempt([1000, 0])]) == "AC"
 }
 

@@ -3,14 +3,11 @@ part proofs/livesplit
 
 import ./attempts { Attempt, Stop }
 import ./clock { FrameRate, Time, Timing }
+import ./offsets { HeadStart, Offset, TimerFrames }
 import ./route { Frames, Section }
 import ./splits_file { Readings, Run, Segment }
 
-pub data History {
-  attempt_count: Size,
-  sections: List<Section>,
-  offset: Frames,  // how far the timer is ahead of the play that's in the sections
-}
+pub data History { attempt_count: Size, sections: List<Section>, head_start: HeadStart }
 
 pub type Place =
   | time(section: Text, attempt: Text)
@@ -54,7 +51,10 @@ fn Place.words(self) -> LogLine {
 // Keeps only the last `most` attempts, if that's given.
 pub fn history(run: Run, most: Int?, timing: Timing, fps: FrameRate) -> History {
   claim if succeeds { attempts.sections returned result.sections }
-  claim if succeeds { result.offset == clock.rounded(max(offset_of(run), 0), fps) }
+  claim if succeeds {
+    Int(result.head_start) == clock.rounded(max(offset_of(run), 0), fps)
+  }
+
   claim before attempts.sections(_, counted, rate) {
     rate == fps
       and counted.size == min(most else run.attempts.size, run.attempts.size)
@@ -68,48 +68,44 @@ pub fn history(run: Run, most: Int?, timing: Timing, fps: FrameRate) -> History 
     fail Invalid.no_game_times
   }
 
-  offset = read_time(run.offset, () => :offset) else 0
-  offset_frames =
-    Frames.of(clock.nearest_frame(unplayed(offset), fps)) else fail Invalid.offset_too_large
+  offset = Offset(read_time(run.offset, () => :offset) else 0)
+  head_start = offset.head_start(fps) else fail Invalid.offset_too_large
 
   var kept = List<Attempt>()
   for entry in entries { kept.push(read_attempt(run, entry, offset, timing)) }
 
   names = run.segments.map(segment => segment.name)
   sections = attempts.sections(names, kept, fps)
-  History { attempt_count: kept.size, sections, offset: offset_frames }
+  History { attempt_count: kept.size, sections, head_start }
 }
 
-// A timer that starts above zero shows time that wasn't played. One that starts below zero is a
-// countdown, and the play is timed from 0.
-fn unplayed(offset: Time) -> Time { max(offset, 0) }
-
-pub fn personal_best(run: Run, timing: Timing, fps: FrameRate) -> Frames {
+pub fn personal_best(run: Run, timing: Timing, fps: FrameRate) -> TimerFrames {
   claim if succeeds {
     run.segments.last() is some(segment)
       and time_of(reading(segment.personal_best, timing)) is some(best)
-      and result == clock.rounded(best, fps)
+      and i128(result) == clock.rounded(best, fps)
   }
 
   last = run.segments.last() else fail Invalid.no_target(timing)
   time = read_time(last.personal_best.on(timing), () => :personal_best(last.name))
     else fail Invalid.no_target(timing)
-  Frames.of(clock.nearest_frame(time, fps)) else fail Invalid.bad_target(last.name)
+  frames = Frames.of(clock.nearest_frame(time, fps)) else fail Invalid.bad_target(last.name)
+  TimerFrames(frames)
 }
 
-fn read_attempt(run: Run, entry: splits_file.Attempt, offset: Time, timing: Timing) -> Attempt {
-  proved require offset == offset_of(run)
+fn read_attempt(run: Run, entry: splits_file.Attempt, offset: Offset, timing: Timing) -> Attempt {
+  proved require Time(offset) == offset_of(run)
   claim if succeeds { is_read_from(result, run, entry, timing) }
 
   splits = attempts.running_totals(read_times(run, entry.id, timing))
   passed = max(splits.size, sections_timed(run, entry.id, :real))
   stop = read_stop(run, entry, offset, splits.size)
-  Attempt { id: entry.id, offset: unplayed(offset), splits, passed, stop }
+  Attempt { id: entry.id, offset, splits, passed, stop }
 }
 
 // A reset is only dated by the real clock, so it goes by the real times, whichever clock is raced.
-fn read_stop(run: Run, entry: splits_file.Attempt, offset: Time, split_count: Size) -> Stop? {
-  proved require offset == offset_of(run)
+fn read_stop(run: Run, entry: splits_file.Attempt, offset: Offset, split_count: Size) -> Stop? {
+  proved require Time(offset) == offset_of(run)
   claim if succeeds { is_stop_in(result, run, entry, split_count) }
 
   reached = sections_timed(run, entry.id, :real)
@@ -119,8 +115,8 @@ fn read_stop(run: Run, entry: splits_file.Attempt, offset: Time, split_count: Si
   // A time that was deleted is in no total, so it would be taken for part of the stay.
   if run.segments[..reached].any(segment => not segment.times.has(entry.id)) { return none }
 
-  timer = try timer_at_end(entry, offset)
-  attempts.find_stop(read_times(run, entry.id, :real), unplayed(offset), timer)
+  running = try time_running(entry)
+  attempts.find_stop(read_times(run, entry.id, :real), offset, running)
 }
 
 // How many sections there are up to the attempt's last time on this clock.
@@ -150,14 +146,15 @@ fn read_times(run: Run, id: Str, timing: Timing) -> List<Time?> {
   times
 }
 
-fn timer_at_end(entry: splits_file.Attempt, offset: Time) -> Time? {
-  claim if succeeds { result == timer_of(entry, offset) }
+// How long the timer ran for, by the real clock.
+fn time_running(entry: splits_file.Attempt) -> Time? {
+  claim if succeeds { result == running_of(entry) }
 
   if entry.started.is_empty() or entry.ended.is_empty() { return none }
   started = clock.parse_date(entry.started) else fail Invalid.bad_date(entry.id, entry.started)
   ended = clock.parse_date(entry.ended) else fail Invalid.bad_date(entry.id, entry.ended)
   pause = read_time(entry.pause, () => :pause(entry.id)) else 0
-  ended - started + offset - pause
+  ended - started - pause
 }
 
 fn read_time(written: Str, place: fn() -> Place) -> Time? {

@@ -3,6 +3,7 @@ import io
 import ./clock { FrameRate, Timing }
 import ./curves
 import ./livesplit
+import ./offsets { HeadStart, TimerFrames }
 import ./planner { Goal }
 import ./practice
 import ./report
@@ -46,9 +47,14 @@ fn option_frames(option: Literal, length: Length, fps: FrameRate) -> Frames {
 
 data Input {
   sections: List<Section>,
-  goal: Goal,          // with the target as the timer shows it
-  offset: Frames = 0,  // how far the timer is ahead of the play
+  target: TimerFrames,
+  restart_delay: Frames,
+  head_start: HeadStart = 0,
   summary: Text = "",
+}
+
+fn Input.goal_in_play(self) -> Goal {
+  Goal { target: @head_start.in_play(@target), restart_delay: @restart_delay }
 }
 
 fn read_input(options: Options) -> Input {
@@ -56,12 +62,12 @@ fn read_input(options: Options) -> Input {
   claim before livesplit.personal_best(_, raced, _) { (raced == :game) == options.game_time }
 
   fps = options.fps
-  given_target = options.target.map(length => option_frames("--target", length, fps))
+  given_target = options.target.map(length => TimerFrames(option_frames("--target", length, fps)))
   restart_delay = option_frames("--restart", options.restart, fps)
   text = io.reader_or_stdin(options.times.path()).read_all().utf8_lossy()
   if not options.livesplit {
     target = given_target else panic("Options needs a target for a plain file")
-    return Input { sections: times_file.parse(text), goal: Goal { target, restart_delay } }
+    return Input { sections: times_file.parse(text), target, restart_delay }
   }
 
   timing: Timing = if options.game_time { :game } else { :real }
@@ -69,30 +75,27 @@ fn read_input(options: Options) -> Input {
   history = livesplit.history(run, options.last, timing, fps)
   target = given_target else livesplit.personal_best(run, timing, fps)
   summary = report.summary(history.attempt_count, history.sections, target, timing, fps)
-  goal = Goal { target, restart_delay }
-  Input { sections: history.sections, goal, offset: history.offset, summary }
+  head_start = history.head_start
+  Input { sections: history.sections, target, restart_delay, head_start, summary }
 }
 
-// The goal in frames of play. A timer that starts past the target leaves none to beat it in.
-fn in_play(on_timer: Goal, offset: Frames) -> Goal {
-  Goal { ..on_timer, target: max(on_timer.target - offset, 0) }
-}
-
-fn advise(sections: [Section], on_timer: Goal, offset: Frames, fps: FrameRate) -> (Text, u8) {
-  spec goal = in_play(on_timer, offset)
-  claim before report.unbeatable(reason, target, ahead) {
-    target == on_timer.target
-      and ahead == offset
-      and route.is_unbeatable(sections, target - offset)
-      and reason.is_true_of(sections)
+fn advise(input: Input, fps: FrameRate) -> (Text, u8) {
+  spec sections = input.sections
+  spec ahead = Int(input.head_start)
+  claim before report.unbeatable(shortfall, target) {
+    target == input.target
+      and route.is_unbeatable(sections, i128(target) - ahead)
+      and shortfall.is_true_of(sections, i128(target), ahead)
   }
 
   // The plan and the suggestion that are put into words are the proved ones, for this route.
-  claim before report.cutoffs(shown, plan, ahead, _) {
+  spec goal = input.goal_in_play()
+  claim before report.cutoffs(shown, plan, on_timer, _) {
     shown == sections
-      and ahead == offset
-      and offset + goal.target == on_timer.target
-      and goal.restart_delay == on_timer.restart_delay
+      and on_timer.size == plan.cutoffs.size
+      and (every i, cutoff in on_timer { i128(cutoff) == ahead + plan.cutoffs[i] })
+      and ahead + goal.target == i128(input.target)
+      and goal.restart_delay == input.restart_delay
       and practice.is_for(plan, sections, goal.target)
       and if curves.are_right() {
         planner.has_true_figures(plan, sections, goal)
@@ -106,13 +109,16 @@ fn advise(sections: [Section], on_timer: Goal, offset: Frames, fps: FrameRate) -
       and if curves.are_right() { practice.is_most_helpful(suggestion, sections, goal, plan) }
   }
 
-  play_goal = in_play(on_timer, offset)
-  plan = planner.best_plan(sections, play_goal) catch reason {
-    return (report.unbeatable(reason, on_timer.target, offset), exit_unbeatable)
+  play_goal = input.goal_in_play()
+  plan = planner.best_plan(input.sections, play_goal) catch reason {
+    shortfall = input.head_start.shortfall(reason, input.target)
+    return (report.unbeatable(shortfall, input.target), exit_unbeatable)
   }
 
-  suggestion = practice.most_helpful(sections, play_goal, plan)
-  (report.cutoffs(sections, plan, offset, fps) + report.where_to_practice(suggestion, fps), 0)
+  suggestion = practice.most_helpful(input.sections, play_goal, plan)
+  on_timer = plan.cutoffs.map(cutoff => input.head_start.on_timer(cutoff))
+  cutoffs = report.cutoffs(input.sections, plan, on_timer, fps)
+  (cutoffs + report.where_to_practice(suggestion, fps), 0)
 }
 
 fn main() -> u8 {
@@ -124,7 +130,7 @@ fn main() -> u8 {
     }
   }
 
-  (advice, exit_code) = advise(input.sections, input.goal, input.offset, options.fps)
+  (advice, exit_code) = advise(input, options.fps)
   io.write_stdout(input.summary + advice) catch e {
     return io.report(exit_output_lost, "when-to-reset: output was lost: {e}")
   }

@@ -4,14 +4,15 @@ import printf
 import unicode
 import ./clock { FrameRate, Rate, Timing }
 import ./exact { Exact, Fraction, Whole }
+import ./offsets { Shortfall, TimerFrames }
 import ./planner { Plan }
 import ./practice { Suggestion }
-import ./route { Frames, Section, Unbeatable }
+import ./route { Section }
 
 pub fn summary(
   attempts: Size,
   sections: [Section],
-  target: Frames,
+  target: TimerFrames,
   timing: Timing,
   fps: FrameRate,
 ) -> Text {
@@ -22,11 +23,11 @@ pub fn summary(
     + " Target: {target} ({timer(target, fps)}{which_clock}).\n\n"
 }
 
-// The plan is in frames of play, and the timer is `offset` ahead of that.
-pub fn cutoffs(sections: [Section], plan: Plan, offset: Frames, fps: FrameRate) -> Text {
+// `on_timer` has the plan's cutoffs, as the timer shows them.
+pub fn cutoffs(sections: [Section], plan: Plan, on_timer: [TimerFrames], fps: FrameRate) -> Text {
   var rows: List<List<Text>> = [["Checkpoint", "Cutoff", "Timer", "Behind best"]]
   for i, section in sections {
-    cutoff = offset + plan.cutoffs[i]
+    cutoff = on_timer[i]
     rows.push([
       if i == sections.size - 1 { "{section.name} (finish)" } else { section.name },
       "{cutoff}",
@@ -48,12 +49,11 @@ pub fn where_to_practice(suggestion: Suggestion?, fps: FrameRate) -> Text {
     + "expected play would fall to {play_time(best.expected_frames, fps)}.\n"
 }
 
-// The target is on the timer, but a sum of best is in frames of play.
-pub fn unbeatable(reason: Unbeatable, target: Frames, offset: Frames) -> Text {
-  why = match reason {
+pub fn unbeatable(shortfall: Shortfall, target: TimerFrames) -> Text {
+  why = match shortfall {
     :never_finished(name) => "{printf.replace_control_chars(name)} has never been finished"
-    :too_slow(sum) if sum == target - offset => "the best times only tie it"
-    :too_slow(sum) => "the best times add up to {i128(offset) + sum}"
+    :tie => "the best times only tie it"
+    :too_slow(sum) => "the best times add up to {sum}"
   }
 
   "The recorded sections can't beat the target of {target}: {why}.\n"
@@ -64,8 +64,8 @@ fn play_time(frames: Fraction, fps: FrameRate) -> Text {
   "{decimal(hours, 2)} hours ({decimal(frames, 1)} frames)"
 }
 
-fn timer(frames: Whole, fps: FrameRate) -> Text {
-  (all_seconds, ms) = carry(rounded(seconds(Exact.ratio(frames, 1), fps), 1000), 1000)
+fn timer(frames: TimerFrames, fps: FrameRate) -> Text {
+  (all_seconds, ms) = carry(rounded(seconds(Exact.ratio(Whole(frames), 1), fps), 1000), 1000)
   (all_minutes, second) = carry(all_seconds, 60)
   (hours, minute) = carry(all_minutes, 60)
   start = if hours.is_zero() { "{minute}" } else { "{hours}:{minute.zero_pad(2)}" }

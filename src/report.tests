@@ -15,5 +15,5 @@ test "an hour is 3600 seconds at the game's rate" {
 }
 
 test "a name can't send escapes to the terminal" {
-  expect not unbeatable(:never_finished("\u{1b}[2J"), 9, 0).has(0x1b)
+  expect not unbeatable(:never_finished("\u{1b}[2J"), 9).has(0x1b)
 }

@@ -40,14 +40,18 @@ pub spec fn is_unbeatable(sections: [Section], target: Int) -> Bool {
   }
 }
 
+pub spec fn is_never_finished(sections: [Section], name: Str) -> Bool {
+  any section in sections { section.name == name and section.finishes.size == 0 }
+}
+
+pub spec fn is_sum_of_best(sections: [Section], sum: Int) -> Bool {
+  any times: List<FinishTime> { is_best_run(sections, times) and times.sum() == sum }
+}
+
 pub spec fn Unbeatable.is_true_of(self, sections: [Section]) -> Bool {
   match self {
-    :never_finished(name) => any section in sections {
-      section.name == name and section.finishes.size == 0
-    }
-    :too_slow(sum) => any times: List<FinishTime> {
-      is_best_run(sections, times) and times.sum() == sum
-    }
+    :never_finished(name) => is_never_finished(sections, name)
+    :too_slow(sum) => is_sum_of_best(sections, sum)
   }
 }
 

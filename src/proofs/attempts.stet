@@ -18,23 +18,26 @@ pub spec fn are_totals_of(splits: [Time?], times: [Time?]) -> Bool {
     and every i in splits.size..times.size { times[i] is none }
 }
 
-// What the timer showed at the last time, or at the start if there's none.
+// The part of each total that isn't play, which is the Offset if that's positive.
+spec fn Attempt.unplayed(self) -> Time { max(Time(@offset), 0) }
+
+// What the timer showed at the last time, or as the play started if there's none.
 spec fn last_checkpoint(times: [Time?], offset: Int) -> Int {
-  if times.all(time => time is none) { offset } else { total_of(times) }
+  if times.all(time => time is none) { max(offset, 0) } else { total_of(times) }
 }
 
 // Whether `stop` is in the section after the last time, and its stay is the rest of the timer's
 // time.
-pub spec fn is_stop_of(stop: Stop, times: [Time?], offset: Int, timer: Int) -> Bool {
+pub spec fn is_stop_of(stop: Stop, times: [Time?], offset: Int, running: Int) -> Bool {
   stop.section <= times.size
     and (stop.section == 0 or times[stop.section - 1] is not none)
     and (every i in stop.section..times.size { times[i] is none })
-    and stop.stay == timer - last_checkpoint(times, offset)
+    and stop.stay == offset + running - last_checkpoint(times, offset)
 }
 
 spec fn Attempt.total_before(self, section: Int) -> Time? {
   if section == 0 {
-    @offset
+    @unplayed()
   } else if 0 < section <= @splits.size {
     @splits[section - 1]
   } else {
@@ -133,7 +136,7 @@ spec fn are_tries_of(
 pub proof fn finishes_add_up(attempt: Attempt, times: [Time?], fps: FrameRate, finishes: [Int]) {
   require are_totals_of(attempt.splits, times), 0 < finishes.size == times.size
   require every i, frames in finishes { attempt.finishes_in(i, fps) == [frames] }
-  claim rounded(attempt.offset, fps) + finishes.sum() == rounded(total_of(times), fps)
+  claim rounded(attempt.unplayed(), fps) + finishes.sum() == rounded(total_of(times), fps)
 
   add_up_so_far(attempt, times, fps, finishes, times.size)
 }
@@ -147,7 +150,7 @@ proof fn add_up_so_far(
 ) {
   require are_totals_of(attempt.splits, times), 0 < count <= finishes.size == times.size
   require every i, frames in finishes { attempt.finishes_in(i, fps) == [frames] }
-  claim rounded(attempt.offset, fps) + finishes[..count].sum()
+  claim rounded(attempt.unplayed(), fps) + finishes[..count].sum()
     == rounded(total_of(times[..count]), fps)
 
   if count > 1 { add_up_so_far(attempt, times, fps, finishes, count - 1) }
@@ -165,7 +168,7 @@ pub proof fn repeating_never_wins(
   require are_totals_of(attempt.splits, times), 0 < names.size == times.size
   require are_tries_of(sections, names, [attempt], fps)
 
-  spec play = rounded(total_of(times), fps) - rounded(attempt.offset, fps)
+  spec play = rounded(total_of(times), fps) - rounded(attempt.unplayed(), fps)
   claim route.is_unbeatable(sections, play)
 
   prove every run: List<FinishTime> {
@@ -183,7 +186,7 @@ proof fn kept_add_up(attempt: Attempt, times: [Time?], fps: FrameRate, run: [Int
 
   decreases count
 
-  claim rounded(attempt.offset, fps) + run.sum() == rounded(total_of(times[..count]), fps)
+  claim rounded(attempt.unplayed(), fps) + run.sum() == rounded(total_of(times[..count]), fps)
 
   spec earlier = run[..with_play(count - 1, [attempt], fps).size]
   if count > 1 { kept_add_up(attempt, times, fps, earlier, count - 1) }
@@ -195,7 +198,7 @@ proof fn kept_add_up(attempt: Attempt, times: [Time?], fps: FrameRate, run: [Int
 pub proof fn skips_are_left_out(attempt: Attempt, times: [Time?], fps: FrameRate, section: Int) {
   require are_totals_of(attempt.splits, times), 0 <= section < times.size
 
-  spec unplayed = if section == 0 { rounded(attempt.offset, fps) } else { 0 }
+  spec unplayed = if section == 0 { rounded(attempt.unplayed(), fps) } else { 0 }
   claim every frames in attempt.finishes_in(section, fps) {
     (section == 0 or times[section - 1] is not none)
       and times[section] is some(time)
@@ -208,11 +211,14 @@ pub proof fn skips_are_left_out(attempt: Attempt, times: [Time?], fps: FrameRate
 pub proof fn resetting_is_no_failure(
   attempt: Attempt,
   real_times: [Time?],
-  timer: Time,
+  running: Time,
   fps: FrameRate,
 ) {
-  require attempt.stop is not some(stop) or is_stop_of(stop, real_times, attempt.offset, timer)
-  require timer < last_checkpoint(real_times, attempt.offset) + 5 * clock.second
+  spec offset = Time(attempt.offset)
+
+  require attempt.stop is not some(stop) or is_stop_of(stop, real_times, offset, running)
+  require offset + running < last_checkpoint(real_times, offset) + 5 * clock.second
+
   claim every section: Int { attempt.stays_in(section, fps).size == 0 }
 }
 
@@ -238,7 +244,7 @@ pub proof fn later_timer_changes_no_finish(
   section: Int,
   fps: FrameRate,
 ) {
-  spec ahead = later.offset - attempt.offset
+  spec ahead = later.unplayed() - attempt.unplayed()
 
   require clock.is_exactly(ahead, frames, fps), later.splits.size == attempt.splits.size
   require every i, split in attempt.splits {

@@ -20,12 +20,12 @@ spec fn times_of(run: Run, id: Str, timing: Timing) -> [Time?] {
 
 spec fn offset_of(run: Run) -> Time { time_of(run.offset) else 0 }
 
-// The real time when the attempt ended, if it has both dates.
-spec fn timer_of(entry: splits_file.Attempt, offset: Time) -> Int? {
+// The real time that the attempt took, without its pauses, if it has both dates.
+spec fn running_of(entry: splits_file.Attempt) -> Int? {
   if entry.started.size == 0 or entry.ended.size == 0 { return none }
   started = clock.parse_date(entry.started) else return none
   ended = clock.parse_date(entry.ended) else return none
-  ended - started + offset - (time_of(entry.pause) else 0)
+  ended - started - (time_of(entry.pause) else 0)
 }
 
 // Whether the splits are on the clock that's raced, and the stop is by the real clock.
@@ -36,7 +36,7 @@ spec fn is_read_from(
   timing: Timing,
 ) -> Bool {
   attempts.are_totals_of(attempt.splits, times_of(run, entry.id, timing))
-    and attempt.offset == max(offset_of(run), 0)
+    and Time(attempt.offset) == offset_of(run)
     and is_passed_in(attempt.passed, run, entry.id, timing)
     and is_stop_in(attempt.stop, run, entry, attempt.splits.size)
 }
@@ -62,9 +62,9 @@ spec fn is_stop_in(stop: Stop?, run: Run, entry: splits_file.Attempt, split_coun
     some(found) => split_count <= found.section < count
       and entry.real_time.size == 0
       and (every i in 0..found.section { run.segments[i].times.has(entry.id) })
-      and timer_of(entry, offset_of(run)) is some(timer)
-      and attempts.is_stop_of(found, times_of(run, entry.id, :real), max(offset_of(run), 0), timer)
-    none => timer_of(entry, offset_of(run)) is none
+      and running_of(entry) is some(running)
+      and attempts.is_stop_of(found, times_of(run, entry.id, :real), offset_of(run), running)
+    none => running_of(entry) is none
       or count == 0
       or entry.real_time.size > 0
       or has_deleted_time(run, entry.id)
