@@ -5,7 +5,7 @@ import ./attempts { Attempt, Stop }
 import ./clock { FrameRate, Time, Timing }
 import ./offsets { HeadStart, Offset, TimerFrames }
 import ./route { Frames, Section }
-import ./splits_file { Readings, Run, Segment }
+import ./splits_file { Entry, Readings, Run, Segment }
 
 pub data History { attempt_count: Size, sections: List<Section>, head_start: HeadStart }
 
@@ -57,13 +57,13 @@ pub fn history(run: Run, most: Int?, timing: Timing, fps: FrameRate) -> History 
 
   claim before attempts.sections(_, counted, rate) {
     rate == fps
-      and counted.size == min(most else run.attempts.size, run.attempts.size)
+      and counted.size == min(most else run.entries.size, run.entries.size)
       and every i, attempt in counted {
-        is_read_from(attempt, run, run.attempts[run.attempts.size - counted.size + i], timing)
+        is_read_from(attempt, run, run.entries[run.entries.size - counted.size + i], timing)
       }
   }
 
-  entries = run.attempts.last_items(most else run.attempts.size)
+  entries = run.entries.last_items(most else run.entries.size)
   if timing is :game and entries.all(entry => sections_timed(run, entry.id, :game) == 0) {
     fail Invalid.no_game_times
   }
@@ -93,7 +93,7 @@ pub fn personal_best(run: Run, timing: Timing, fps: FrameRate) -> TimerFrames {
   TimerFrames(frames)
 }
 
-fn read_attempt(run: Run, entry: splits_file.Attempt, offset: Offset, timing: Timing) -> Attempt {
+fn read_attempt(run: Run, entry: Entry, offset: Offset, timing: Timing) -> Attempt {
   proved require Time(offset) == offset_of(run)
   claim if succeeds { is_read_from(result, run, entry, timing) }
 
@@ -104,7 +104,7 @@ fn read_attempt(run: Run, entry: splits_file.Attempt, offset: Offset, timing: Ti
 }
 
 // A reset is only dated by the real clock, so it goes by the real times, whichever clock is raced.
-fn read_stop(run: Run, entry: splits_file.Attempt, offset: Offset, split_count: Size) -> Stop? {
+fn read_stop(run: Run, entry: Entry, offset: Offset, split_count: Size) -> Stop? {
   proved require Time(offset) == offset_of(run)
   claim if succeeds { is_stop_in(result, run, entry, split_count) }
 
@@ -147,7 +147,7 @@ fn read_times(run: Run, id: Str, timing: Timing) -> List<Time?> {
 }
 
 // How long the timer ran for, by the real clock.
-fn time_running(entry: splits_file.Attempt) -> Time? {
+fn time_running(entry: Entry) -> Time? {
   claim if succeeds { result == running_of(entry) }
 
   if entry.started.is_empty() or entry.ended.is_empty() { return none }

@@ -17,20 +17,21 @@ import ./strategies { Strategy, Totals, played, run_count, wins }
 
 pub data Goal { target: Frames, restart_delay: Frames }
 
-pub data Attempt {
-  chance: Fraction,  // that it beats the target
+// How attempts go under some cutoffs, averaged over all of them.
+pub data Average {
+  chance: Fraction,  // that one beats the target
   frames: Fraction,  // its expected length, however it ends
 }
 
-pub spec fn Attempt.is_mean_of(self, totals: Totals) -> Bool {
+pub spec fn Average.is_mean_of(self, totals: Totals) -> Bool {
   @chance.equals(totals.wins, totals.runs) and @frames.equals(totals.played, totals.runs)
 }
 
-// Whether these are the attempt's totals, and it can win.
-pub spec fn Attempt.has(self, totals: Totals) -> Bool { totals.wins > 0 and @is_mean_of(totals) }
+// Whether it's the average of these totals, and they include a win.
+pub spec fn Average.has(self, totals: Totals) -> Bool { totals.wins > 0 and @is_mean_of(totals) }
 
 // The expected frames until an attempt wins. Every attempt but the first follows a restart.
-pub fn Attempt.frames_to_win(self, restart_delay: Frames) -> Fraction {
+pub fn Average.frames_to_win(self, restart_delay: Frames) -> Fraction {
   claim every totals: Totals {
     if @has(totals) { totals.takes(result, restart_delay) }
   }
@@ -57,7 +58,7 @@ pub data Plan {
   // For each section, the latest that it can end, counted from the start of the run. The last is
   // the slowest finish that beats the target.
   cutoffs: List<Int>,
-  attempt: Attempt,
+  average: Average,
   expected_frames: Fraction,
 }
 
@@ -75,7 +76,7 @@ pub spec fn has_sensible_cutoffs(plan: Plan, target: Int) -> Bool {
 // win.
 pub spec fn has_true_figures(plan: Plan, sections: [Section], goal: Goal) -> Bool {
   totals = strategies.totals(sections, :cutoffs(plan.cutoffs), goal.target)
-  plan.attempt.has(totals) and totals.takes(plan.expected_frames, goal.restart_delay)
+  plan.average.has(totals) and totals.takes(plan.expected_frames, goal.restart_delay)
 }
 
 // Starting over costs the restart delay, and then the expected frames until a win.
@@ -119,8 +120,8 @@ pub fn best_plan(sections: [Section], goal: Goal) -> Plan {
   claim work_backward.calls.size <= 2 + sections.size * goal.target
 
   // The chance that's divided by is above 0, and only a fault in Go can stall the search.
-  claim before Attempt.frames_to_win(attempt, _) {
-    if curves.are_right() { attempt.chance.top() > 0 }
+  claim before Average.frames_to_win(average, _) {
+    if curves.are_right() { average.chance.top() > 0 }
   }
 
   claim before stalled() { not curves.are_right() }
@@ -180,8 +181,8 @@ fn work_backward(sections: [Section], goal: Goal, expected_frames: read Fraction
 
   claim if fails { route.is_unbeatable(sections, goal.target) }
   claim if fails route.Unbeatable(reason) { reason.is_true_of(sections) }
-  claim before Attempt.frames_to_win(attempt, _) {
-    if curves.are_right() { attempt.chance.top() > 0 }
+  claim before Average.frames_to_win(average, _) {
+    if curves.are_right() { average.chance.top() > 0 }
   }
 
   bests = route.winning_run(sections, goal.target)
@@ -248,12 +249,12 @@ fn work_backward(sections: [Section], goal: Goal, expected_frames: read Fraction
   }
 
   proof strategies.can_win(sections, cutoffs, bests, 0, goal.target)
-  attempt = Attempt { chance: outlook.chance.at(0), frames: outlook.play.at(0) }
+  average = Average { chance: outlook.chance.at(0), frames: outlook.play.at(0) }
   prove if curves.are_right() {
-    attempt.has(strategies.totals(sections, :cutoffs(cutoffs), goal.target))
+    average.has(strategies.totals(sections, :cutoffs(cutoffs), goal.target))
   }
 
-  Plan { bests, cutoffs, attempt, expected_frames: attempt.frames_to_win(goal.restart_delay) }
+  Plan { bests, cutoffs, average, expected_frames: average.frames_to_win(goal.restart_delay) }
 }
 
 fn with_restart(expected_frames: Fraction, goal: Goal) -> Fraction {

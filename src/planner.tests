@@ -5,7 +5,7 @@ const coin_toss = Section { name: "Coin toss", finishes: [10, 20] }
 
 test "a run that can only tie is reset" {
   plan = best_plan([coin_toss, coin_toss], Goal { target: 30, restart_delay: 5 })
-  expect plan.cutoffs == [19, 29] and plan.attempt.chance == Exact.ratio(1, 4)
+  expect plan.cutoffs == [19, 29] and plan.average.chance == Exact.ratio(1, 4)
 
   // Four attempts of 22.5 frames, and three restarts.
   expect plan.expected_frames == Exact.ratio(105, 1)
@@ -32,7 +32,7 @@ test "a run is continued when resetting is exactly as good" {
 test "a failure costs the frames that it took, and a restart" {
   boss = Section { name: "Boss", finishes: [50], failures: [10, 30] }
   plan = best_plan([boss], Goal { target: 51, restart_delay: 7 })
-  expect plan.attempt.chance == Exact.ratio(1, 3) and plan.expected_frames == Exact.ratio(104, 1)
+  expect plan.average.chance == Exact.ratio(1, 3) and plan.expected_frames == Exact.ratio(104, 1)
 }
 
 fn check_against_model(sections: [Section], goal: Goal) {

@@ -7,7 +7,7 @@ part proofs/practice
 import ./curves { Distribution, Formula, Outcomes }
 import ./exact { Exact, Fraction, Positive, Whole }
 import ./outlooks { Outlook }
-import ./planner { Attempt, Goal, Plan }
+import ./planner { Average, Goal, Plan }
 import ./route { FinishTime, Frames, Section }
 import ./strategies { Strategy, Totals, played, run_count, wins }
 
@@ -74,12 +74,12 @@ pub fn most_helpful(sections: [Section], goal: Goal, plan: Plan) -> Suggestion? 
   proved require is_for(plan, sections, goal.target)
   spec is_sound = planner.has_true_figures(plan, sections, goal)
   claim if is_sound and curves.are_right() { is_most_helpful(result, sections, goal, plan) }
-  claim before Attempt.frames_to_win(attempt, _) {
-    if is_sound and curves.are_right() { attempt.chance.top() > 0 }
+  claim before Average.frames_to_win(average, _) {
+    if is_sound and curves.are_right() { average.chance.top() > 0 }
   }
 
   var leader: Int? = none, least = plan.expected_frames
-  for i, flawless in flawless_attempts(sections, plan, proof_only(goal.target)) {
+  for i, flawless in flawless_averages(sections, plan, proof_only(goal.target)) {
     invariant if leader is some(j) {
       0 <= j < i and least.is_less_than(plan.expected_frames)
     } else {
@@ -96,9 +96,9 @@ pub fn most_helpful(sections: [Section], goal: Goal, plan: Plan) -> Suggestion? 
       practiced_totals(sections, plan, goal.target, j).takes(least, goal.restart_delay)
     }
 
-    practiced = Attempt {
-      chance: blend(plan.attempt.chance, flawless.chance),
-      frames: blend(plan.attempt.frames, flawless.frames),
+    practiced = Average {
+      chance: blend(plan.average.chance, flawless.chance),
+      frames: blend(plan.average.frames, flawless.frames),
     }
 
     proof if is_sound and curves.are_right() {
@@ -129,27 +129,27 @@ fn blend(usual: Fraction, flawless: Fraction) -> Fraction {
 }
 
 // Returns, for each section, how attempts would go if it always took its best time.
-fn flawless_attempts(sections: [Section], plan: Plan, target: ProofOnly<Frames>) -> List<Attempt> {
+fn flawless_averages(sections: [Section], plan: Plan, target: ProofOnly<Frames>) -> List<Average> {
   proved require is_for(plan, sections, target)
   claim result.size == sections.size
   claim if curves.are_right() {
-    every i, attempt in result {
-      attempt.is_mean_of(flawless_totals(sections, plan, target, i))
+    every i, average in result {
+      average.is_mean_of(flawless_totals(sections, plan, target, i))
     }
   }
 
   ends = outlooks_at_ends(sections, plan, target)
-  var attempts = List<Attempt>()
+  var averages = List<Average>()
   var arrivals = Distribution.always_zero()  // by frames behind best pace
   var earlier = Exact.ratio(0, 1)            // the expected frames in earlier sections
   for i, section in sections {
     spec so_far = progress(sections, plan, i)
 
-    invariant attempts.size == i and arrivals.outcomes == so_far.behind
+    invariant averages.size == i and arrivals.outcomes == so_far.behind
     invariant if curves.are_right() { earlier.equals(so_far.played, so_far.behind.out_of) }
     invariant if curves.are_right() {
-      every j, attempt in attempts {
-        attempt.is_mean_of(flawless_totals(sections, plan, target, j))
+      every j, average in averages {
+        average.is_mean_of(flawless_totals(sections, plan, target, j))
       }
     }
 
@@ -157,7 +157,7 @@ fn flawless_attempts(sections: [Section], plan: Plan, target: ProofOnly<Frames>)
     through_section = add_share(earlier, reached, plan.bests[i], 1)
     next = add_share(earlier, reached, section.total_frames(), section.tries())
     later = arrivals.weigh(ends[i].play)
-    attempt = Attempt {
+    average = Average {
       chance: arrivals.weigh(ends[i].chance),
       frames: Exact.add(through_section, later),
     }
@@ -185,15 +185,15 @@ fn flawless_attempts(sections: [Section], plan: Plan, target: ProofOnly<Frames>)
         times.size,
         out_of,
       )
-      parts_add_up(attempt, through_section, later, chance, play, sections, plan, target, i)
+      parts_add_up(average, through_section, later, chance, play, sections, plan, target, i)
     }
 
-    attempts.push(attempt)
+    averages.push(average)
     earlier = next
     arrivals.delay(section.losses(plan.bests[i]), section.tries(), plan.allowance(i))
   }
 
-  attempts
+  averages
 }
 
 fn add_share(total: Fraction, share: Fraction, top: Whole, bottom: Positive) -> Fraction {

@@ -36,7 +36,7 @@ pub fn cutoffs(sections: [Section], plan: Plan, on_timer: [TimerFrames], fps: Fr
     ])
   }
 
-  attempts = Exact.divide(Exact.ratio(1, 1), plan.attempt.chance)
+  attempts = Exact.divide(Exact.ratio(1, 1), plan.average.chance)
   "Continue if the run's total frames are at or under the cutoff. Otherwise reset.\n\n"
     + unicode.format_table(rows, [:left, :right, :right, :right])
     + "\nExpected play: {play_time(plan.expected_frames, fps)}, over {decimal(attempts, 1)} attempts.\n"

@@ -6,9 +6,10 @@ import ./clock { Timing }
 import ./times_file
 import ./xml_reader { Reader }
 
-pub data Run { offset: Text = "", attempts: List<Attempt> = [], segments: List<Segment> = [] }
+pub data Run { offset: Text = "", entries: List<Entry> = [], segments: List<Segment> = [] }
 
-pub data Attempt {
+// What the file's history says of an attempt. Its times are in the segments, under its id.
+pub data Entry {
   id: Text,
   started: Text,
   ended: Text,
@@ -60,10 +61,8 @@ pub fn parse(text: Str) -> Run {
   if run.segments.is_empty() { fail Invalid.no_segments }
 
   var ids = Set<Text>()
-  for attempt in run.attempts {
-    if not attempt.id.is_empty() and not ids.add(attempt.id) {
-      fail Invalid.repeated_attempt(attempt.id)
-    }
+  for entry in run.entries {
+    if not entry.id.is_empty() and not ids.add(entry.id) { fail Invalid.repeated_attempt(entry.id) }
   }
 
   run
@@ -76,7 +75,7 @@ fn read_document(text: Str) -> Run {
       match reader.name() {
         "Offset" => run.offset = trimmed_text(edit reader)
         "AttemptHistory" => while next_child(edit reader, 2, "Attempt") {
-          run.attempts.push(read_attempt(edit reader))
+          run.entries.push(read_entry(edit reader))
         }
         "Segments" => while next_child(edit reader, 2, "Segment") {
           run.segments.push(read_segment(edit reader, run.segments.size + 1))
@@ -89,8 +88,8 @@ fn read_document(text: Str) -> Run {
   run
 }
 
-fn read_attempt(edit reader: Reader) -> Attempt {
-  var attempt = Attempt {
+fn read_entry(edit reader: Reader) -> Entry {
+  var entry = Entry {
     id: attribute(reader, "id"),
     started: attribute(reader, "started"),
     ended: attribute(reader, "ended"),
@@ -99,13 +98,13 @@ fn read_attempt(edit reader: Reader) -> Attempt {
   depth = reader.depth()
   while reader.next_child(depth) {
     match reader.name() {
-      "PauseTime" => attempt.pause = trimmed_text(edit reader)
-      "RealTime" => attempt.real_time = trimmed_text(edit reader)
+      "PauseTime" => entry.pause = trimmed_text(edit reader)
+      "RealTime" => entry.real_time = trimmed_text(edit reader)
       else => {}
     }
   }
 
-  attempt
+  entry
 }
 
 fn read_segment(edit reader: Reader, position: Int) -> Segment {

@@ -34,8 +34,8 @@ test "only the parts that may be needed are picked out, in any order" {
     </Run>
     """
 
-  first = Attempt { id: "1", started: "then", ended: "now", pause: "00:00:03", real_time: "long" }
-  blank = Attempt { id: "", started: "", ended: "", pause: "" }
+  first = Entry { id: "1", started: "then", ended: "now", pause: "00:00:03", real_time: "long" }
+  blank = Entry { id: "", started: "", ended: "", pause: "" }
   times = Map<Text, Readings>.of_pairs([
     ("1", Readings { real: "00:00:10", game: "00:00:08" }),
     ("2", Readings { game: "00:00:08" }),
@@ -44,7 +44,7 @@ test "only the parts that may be needed are picked out, in any order" {
   personal_best = Readings { real: "soon", game: "sooner" }
   expect parse(text) == Run {
     offset: "-00:00:02",
-    attempts: [first, blank, blank],
+    entries: [first, blank, blank],
     segments: [
       Segment { name: "1. #1: Mines & <Tower>", personal_best, times },
       Segment { name: "2. ", personal_best: Readings {}, times: Map() },

@@ -21,7 +21,7 @@ spec fn times_of(run: Run, id: Str, timing: Timing) -> [Time?] {
 spec fn offset_of(run: Run) -> Time { time_of(run.offset) else 0 }
 
 // The real time that the attempt took, without its pauses, if it has both dates.
-spec fn running_of(entry: splits_file.Attempt) -> Int? {
+spec fn running_of(entry: Entry) -> Int? {
   if entry.started.size == 0 or entry.ended.size == 0 { return none }
   started = clock.parse_date(entry.started) else return none
   ended = clock.parse_date(entry.ended) else return none
@@ -29,12 +29,7 @@ spec fn running_of(entry: splits_file.Attempt) -> Int? {
 }
 
 // Whether the splits are on the clock that's raced, and the stop is by the real clock.
-spec fn is_read_from(
-  attempt: Attempt,
-  run: Run,
-  entry: splits_file.Attempt,
-  timing: Timing,
-) -> Bool {
+spec fn is_read_from(attempt: Attempt, run: Run, entry: Entry, timing: Timing) -> Bool {
   attempts.are_totals_of(attempt.splits, times_of(run, entry.id, timing))
     and Time(attempt.offset) == offset_of(run)
     and is_passed_in(attempt.passed, run, entry.id, timing)
@@ -56,7 +51,7 @@ spec fn has_time(segment: Segment, id: Str, timing: Timing) -> Bool {
 // to account for every section before it, so that no deleted time is taken for a stay. There's none
 // only if a date or such a time is missing, the run was finished or its last split has no real
 // time.
-spec fn is_stop_in(stop: Stop?, run: Run, entry: splits_file.Attempt, split_count: Int) -> Bool {
+spec fn is_stop_in(stop: Stop?, run: Run, entry: Entry, split_count: Int) -> Bool {
   count = run.segments.size
   match stop {
     some(found) => split_count <= found.section < count

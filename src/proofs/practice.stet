@@ -343,7 +343,7 @@ proof fn share_added(
 
 // The frames before a flawless section, in it and after it add up to the whole attempt's.
 proof fn parts_add_up(
-  attempt: Attempt,
+  average: Average,
   through_section: Fraction,
   later: Fraction,
   chance: Formula,
@@ -362,15 +362,15 @@ proof fn parts_add_up(
   spec out_of = so_far.behind.out_of
   spec head = so_far.played + times.size * plan.bests[i]
 
-  require through_section.equals(head, out_of), attempt.frames.is_sum_of(through_section, later)
-  require attempt.chance.equals(times.sum(behind => chance.top(behind)), out_of * chance.bottom())
+  require through_section.equals(head, out_of), average.frames.is_sum_of(through_section, later)
+  require average.chance.equals(times.sum(behind => chance.top(behind)), out_of * chance.bottom())
   require later.equals(times.sum(behind => play.top(behind)), out_of * play.bottom())
 
-  claim attempt.is_mean_of(flawless_totals(sections, plan, target, i))
+  claim average.is_mean_of(flawless_totals(sections, plan, target, i))
 
   passes_meet(chance, play, sections, plan, target, i)
   exact.added_alike(
-    attempt.frames,
+    average.frames,
     through_section,
     head * play.bottom(),
     later,
@@ -409,8 +409,8 @@ proof fn blends_to(
 }
 
 proof fn blends_to_practiced(
-  practiced: Attempt,
-  flawless: Attempt,
+  practiced: Average,
+  flawless: Average,
   sections: [Section],
   goal: Goal,
   plan: Plan,
@@ -420,19 +420,19 @@ proof fn blends_to_practiced(
     i < plan.bests.size,
     planner.has_true_figures(plan, sections, goal)
   require flawless.is_mean_of(flawless_totals(sections, plan, goal.target, i))
-  require is_blend(practiced.chance, plan.attempt.chance, flawless.chance)
-  require is_blend(practiced.frames, plan.attempt.frames, flawless.frames)
+  require is_blend(practiced.chance, plan.average.chance, flawless.chance)
+  require is_blend(practiced.frames, plan.average.frames, flawless.frames)
   claim practiced.has(practiced_totals(sections, plan, goal.target, i))
     and practiced.chance.top() > 0
 
   usual = strategies.totals(sections, :cutoffs(plan.cutoffs), goal.target)
   best = flawless_totals(sections, plan, goal.target, i)
   blends_to(
-    practiced.chance, plan.attempt.chance, usual.wins, usual.runs, flawless.chance, best.wins,
+    practiced.chance, plan.average.chance, usual.wins, usual.runs, flawless.chance, best.wins,
     best.runs,
   )
   blends_to(
-    practiced.frames, plan.attempt.frames, usual.played, usual.runs, flawless.frames, best.played,
+    practiced.frames, plan.average.frames, usual.played, usual.runs, flawless.frames, best.played,
     best.runs,
   )
 }
