@@ -8,26 +8,21 @@ import ./route { FinishTime, Frames, Section }
 pub data Attempt {
   id: Text,
   offset: Offset,
-  // What the timer showed at the end of each section, up to the last that has a time. A split that
-  // was skipped has none.
+  // For each section that it got past, what the timer showed at its end. A split that was skipped
+  // has none.
   splits: List<Time?>,
-  passed: Size,        // how many sections it got past, which may be more than it has splits for
-  stop: Stop? = none,  // if it was reset, and it's known when
+  stay: Time? = none,  // how long it spent in the next section before it was reset, if that's known
 }
-
-// The section that an attempt was reset in, and how long it had been there.
-pub data Stop { section: Size, stay: Time }
 
 // A shorter stay in a section is a reset at the checkpoint before it.
 const shortest_try: Time = 5 * clock.second
 
-// `times` has what was recorded for each section.
+// `times` has what was recorded for each section that an attempt passed.
 pub fn running_totals(times: [Time?]) -> List<Time?> {
-  claim are_totals_of(result, times)
+  claim result.size == times.size and are_totals_of(result, times)
 
-  last = times.find_last_where(time => time is not none) else return []
   var splits = List<Time?>(), total: Time = 0
-  for time in times[..last + 1] {
+  for time in times {
     total += time else 0
     splits.push(if time is none { none } else { total })
   }
@@ -35,16 +30,18 @@ pub fn running_totals(times: [Time?]) -> List<Time?> {
   splits
 }
 
-// `running` is the real time until the reset, so the times have to be real too, or the stay would
-// take in every load before it.
-pub fn find_stop(real_times: [Time?], offset: Offset, running: Time) -> Stop {
-  claim is_stop_of(result, real_times, Time(offset), running)
+// How long an attempt went on after these times. `running` is the real time until its reset, so
+// they have to be real too, or the stay would take in every load before it.
+pub fn stay_after(real_times: [Time?], offset: Offset, running: Time) -> Time {
+  claim result == stay_of(real_times, Time(offset), running)
 
-  timer = offset.timer_after(running)
-  splits = running_totals(real_times)
-  last = splits.last() else return Stop { section: 0, stay: timer - offset.start_of_play() }
-  Stop { section: splits.size, stay: timer - (last else panic("the last split has a time")) }
+  has_time = real_times.any(time => time is not none)
+  checkpoint = if has_time { real_times.sum(time => time else 0) } else { offset.start_of_play() }
+  offset.timer_after(running) - checkpoint
 }
+
+// How many sections it got past, which is also the index of the one that it stopped in.
+fn Attempt.passed(self) -> Size { @splits.size }
 
 // The total as a section began. It's none after a skipped split, or past the end of the attempt.
 fn Attempt.start(self, section: Size) -> Time? {
@@ -70,9 +67,9 @@ fn Attempt.finish(self, section: Size, fps: FrameRate) -> i128? {
 fn Attempt.failure(self, section: Size, fps: FrameRate) -> i128? {
   claim @stays_in(section, fps) == if result is some(frames) { [frames] } else { [] }
 
-  stop = try @stop
-  if section != stop.section { return none }
-  if stop.stay >= shortest_try { nearest_frame(stop.stay, fps) } else { none }
+  if section != @passed() { return none }
+  stay = try @stay
+  if stay >= shortest_try { nearest_frame(stay, fps) } else { none }
 }
 
 pub data TooManyFrames { section: Text, attempt: Text }
@@ -148,7 +145,7 @@ fn count_tries(
 
   // A failure only counts where a finish would have, or the section would look deadly. The nearest
   // earlier attempt that passed it shows that, and until there is one, the first that did.
-  var is_timed = attempts.find_where(each => each.passed > index) is not some(first)
+  var is_timed = attempts.find_where(each => each.passed() > index) is not some(first)
     or attempts[first].finish(index, fps) is not none
   slowest = finishes.max()
   for done, attempt in attempts {
@@ -162,7 +159,7 @@ fn count_tries(
       failures.push(Frames(frames))
     }
 
-    if attempt.passed > index { is_timed = attempt.finish(index, fps) is not none }
+    if attempt.passed() > index { is_timed = attempt.finish(index, fps) is not none }
   }
 
   Section { name, finishes, failures }

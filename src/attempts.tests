@@ -1,15 +1,10 @@
 const ms = clock.second / 1000
 
+// `times_in_ms` has an item for each section that the attempt passed.
 fn attempt(times_in_ms: [Int?], stopped_after: Time? = none, offset: Offset = 0) -> Attempt {
   times: List<Time?> = times_in_ms.map(time => time.map(n => ms * n))
-  splits = running_totals(times)
-  Attempt {
-    id: "1",
-    offset,
-    splits,
-    passed: splits.size,
-    stop: stopped_after.map(running => find_stop(times, offset, running)),
-  }
+  stay = stopped_after.map(running => stay_after(times, offset, running))
+  Attempt { id: "1", offset, splits: running_totals(times), stay }
 }
 
 fn finishes(times_in_ms: [Int?], fps: FrameRate) -> List<List<FinishTime>> {
@@ -51,9 +46,9 @@ test "a stay of 5 seconds is a failure, and one that only rounds to that isn't" 
   expect failures([10_040], none) == [[], [], []]
 }
 
-test "an attempt stopped in the section after its last time" {
-  expect failures([none, none, none], 7050 * ms) == [[71], [], []]
-  expect failures([none, 30_000, none], 37_000 * ms) == [[], [], [70]]
+test "an attempt stopped in the section after those that it passed" {
+  expect failures([], 7050 * ms) == [[71], [], []]
+  expect failures([none, 30_000], 37_000 * ms) == [[], [], [70]]
   expect failures([none, none, 30_000], 37_000 * ms) == [[], [], []]
 }
 
@@ -87,8 +82,8 @@ test "the first finish is the rounded total less the rounded offset, and at leas
 
 test "only a stay in the first section has the offset taken off, and exactly" {
   offset = Offset(2400 * ms)
-  expect find_stop([none, none], offset, 4999 * ms) == Stop { section: 0, stay: 4999 * ms }
-  expect find_stop([3000 * ms, none], offset, 5600 * ms) == Stop { section: 1, stay: 5000 * ms }
+  expect stay_after([], offset, 4999 * ms) == 4999 * ms
+  expect stay_after([3000 * ms], offset, 5600 * ms) == 5000 * ms
 }
 
 fn kept_names(history: [Attempt]) -> Text {

@@ -1,7 +1,7 @@
 // Reads a route and its target from a LiveSplit file.
 part proofs/livesplit
 
-import ./attempts { Attempt, Stop }
+import ./attempts { Attempt }
 import ./clock { FrameRate, Time, Timing }
 import ./offsets { HeadStart, Offset, TimerFrames }
 import ./route { Frames, Section }
@@ -64,7 +64,7 @@ pub fn history(run: Run, most: Int?, timing: Timing, fps: FrameRate) -> History 
   }
 
   entries = run.entries.last_items(most else run.entries.size)
-  if timing is :game and entries.all(entry => sections_timed(run, entry.id, :game) == 0) {
+  if timing is :game and not entries.any(entry => has_game_time(run, entry.id)) {
     fail Invalid.no_game_times
   }
 
@@ -93,53 +93,61 @@ pub fn personal_best(run: Run, timing: Timing, fps: FrameRate) -> TimerFrames {
   TimerFrames(frames)
 }
 
+fn has_game_time(run: Run, id: Str) -> Bool {
+  run.segments.any(segment => segment.is_timed(id, :game))
+}
+
 fn read_attempt(run: Run, entry: Entry, offset: Offset, timing: Timing) -> Attempt {
   proved require Time(offset) == offset_of(run)
   claim if succeeds { is_read_from(result, run, entry, timing) }
 
-  splits = attempts.running_totals(read_times(run, entry.id, timing))
-  passed = max(splits.size, sections_timed(run, entry.id, :real))
-  stop = read_stop(run, entry, offset, splits.size)
-  Attempt { id: entry.id, offset, splits, passed, stop }
+  passed = run.segments[..count_passed(run, entry.id, timing)]
+  splits = attempts.running_totals(read_times(passed, entry.id, timing))
+  is_finished = passed.size == run.segments.size or not entry.real_time.is_empty()
+  stay = if is_finished { none } else { read_stay(passed, entry, offset) }
+  Attempt { id: entry.id, offset, splits, stay }
+}
+
+// An attempt passed every section up to its last time, whether real or on the clock that's raced.
+fn count_passed(run: Run, id: Str, timing: Timing) -> Size {
+  claim is_passed_in(result, run, id, timing)
+
+  last = run.segments.find_last_where(segment => {
+    segment.is_timed(id, :real) or (timing is :game and segment.is_timed(id, :game))
+  })
+
+  (last else return 0) + 1
 }
 
 // A reset is only dated by the real clock, so it goes by the real times, whichever clock is raced.
-fn read_stop(run: Run, entry: Entry, offset: Offset, split_count: Size) -> Stop? {
-  proved require Time(offset) == offset_of(run)
-  claim if succeeds { is_stop_in(result, run, entry, split_count) }
-
-  reached = sections_timed(run, entry.id, :real)
-  if reached == run.segments.size or not entry.real_time.is_empty() { return none }
-  if reached < split_count { return none }  // It got further, but the file doesn't say when.
-
-  // A time that was deleted is in no total, so it would be taken for part of the stay.
-  if run.segments[..reached].any(segment => not segment.times.has(entry.id)) { return none }
+fn read_stay(passed: [Segment], entry: Entry, offset: Offset) -> Time? {
+  if lacks_last_real_time(passed, entry.id) or has_time_deleted(passed, entry.id) { return none }
 
   running = try time_running(entry)
-  attempts.find_stop(read_times(run, entry.id, :real), offset, running)
+  attempts.stay_after(read_times(passed, entry.id, :real), offset, running)
 }
 
-// How many sections there are up to the attempt's last time on this clock.
-fn sections_timed(run: Run, id: Str, timing: Timing) -> Size {
-  claim result <= run.segments.size
-  claim result == 0 or written_in(run.segments[result - 1], id, timing).size > 0
-  claim every i in result..run.segments.size { written_in(run.segments[i], id, timing).size == 0 }
-
-  last =
-    run.segments.find_last_where(segment => not segment.time(id, timing).is_empty()) else return 0
-  last + 1
+// If the last split has only a game time, the file doesn't say when the stay began.
+fn lacks_last_real_time(passed: [Segment], id: Str) -> Bool {
+  passed.last() is some(segment) and not segment.is_timed(id, :real)
 }
 
-fn read_times(run: Run, id: Str, timing: Timing) -> List<Time?> {
-  claim if succeeds { result == times_of(run, id, timing) }
+// A skipped split leaves an empty time, so a missing one was deleted. It's in no total, and would
+// be taken for part of the stay.
+fn has_time_deleted(passed: [Segment], id: Str) -> Bool {
+  passed.any(segment => not segment.times.has(id))
+}
+
+fn read_times(segments: [Segment], id: Str, timing: Timing) -> List<Time?> {
+  claim if succeeds { result == times_of(segments, id, timing) }
   claim if succeeds {
-    every i, segment in run.segments {
+    every i, segment in segments {
       (result[i] is none) == (written_in(segment, id, timing).size == 0)
     }
   }
 
   var times = List<Time?>()
-  for segment in run.segments {
+  for segment in segments {
     times.push(read_time(segment.time(id, timing), () => :time(segment.name, id)))
   }
 

@@ -39,6 +39,8 @@ pub fn Segment.time(self, id: Str, timing: Timing) -> Str {
   readings.on(timing)
 }
 
+pub fn Segment.is_timed(self, id: Str, timing: Timing) -> Bool { not @time(id, timing).is_empty() }
+
 pub type Invalid =
   | malformed(scan.ParseError)
   | no_segments

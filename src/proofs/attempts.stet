@@ -10,10 +10,9 @@ spec fn is_split(split: Time?, times: [Time?], section: Int) -> Bool {
   }
 }
 
-// Whether `splits` has the exact total wherever there's a time, and ends at the last time.
+// Whether `splits` has the exact total wherever there's a time.
 pub spec fn are_totals_of(splits: [Time?], times: [Time?]) -> Bool {
   splits.size <= times.size
-    and (splits.size == 0 or times[splits.size - 1] is not none)
     and (every i in 0..splits.size { is_split(splits[i], times, i) })
     and every i in splits.size..times.size { times[i] is none }
 }
@@ -26,13 +25,9 @@ spec fn last_checkpoint(times: [Time?], offset: Int) -> Int {
   if times.all(time => time is none) { max(offset, 0) } else { total_of(times) }
 }
 
-// Whether `stop` is in the section after the last time, and its stay is the rest of the timer's
-// time.
-pub spec fn is_stop_of(stop: Stop, times: [Time?], offset: Int, running: Int) -> Bool {
-  stop.section <= times.size
-    and (stop.section == 0 or times[stop.section - 1] is not none)
-    and (every i in stop.section..times.size { times[i] is none })
-    and stop.stay == offset + running - last_checkpoint(times, offset)
+// A stay is the rest of the timer's time, after the last checkpoint.
+pub spec fn stay_of(times: [Time?], offset: Int, running: Int) -> Int {
+  offset + running - last_checkpoint(times, offset)
 }
 
 spec fn Attempt.total_before(self, section: Int) -> Time? {
@@ -67,17 +62,19 @@ spec fn Attempt.is_whole_run(self, count: Int, fps: FrameRate) -> Bool {
 
 // Its failure there, if it has one, before that's capped.
 spec fn Attempt.stays_in(self, section: Int, fps: FrameRate) -> [Int] {
-  stop = @stop else return []
-  if section != stop.section or stop.stay < 5 * clock.second { return [] }
-  [rounded(stop.stay, fps)]
+  stay = @stay else return []
+  if section != @splits.size or stay < 5 * clock.second { return [] }
+  [rounded(stay, fps)]
 }
+
+spec fn Attempt.got_past(self, section: Int) -> Bool { section < @splits.size }
 
 // Whether a failure of the attempt at `at` counts. That goes by the nearest earlier attempt that
 // passed the section, or else the first that did.
 spec fn is_counted(attempts: [Attempt], at: Int, section: Int, fps: FrameRate) -> Bool {
   if not 0 <= at <= attempts.size { return false }
-  earlier = attempts[..at].find_last_where(each => each.passed > section)
-  nearest = (earlier else attempts.find_where(each => each.passed > section)) else return true
+  earlier = attempts[..at].find_last_where(each => each.got_past(section))
+  nearest = (earlier else attempts.find_where(each => each.got_past(section))) else return true
   attempts[nearest].finishes_in(section, fps).size > 0
 }
 
@@ -216,7 +213,7 @@ pub proof fn resetting_is_no_failure(
 ) {
   spec offset = Time(attempt.offset)
 
-  require attempt.stop is not some(stop) or is_stop_of(stop, real_times, offset, running)
+  require attempt.stay is not some(stay) or stay == stay_of(real_times, offset, running)
   require offset + running < last_checkpoint(real_times, offset) + 5 * clock.second
 
   claim every section: Int { attempt.stays_in(section, fps).size == 0 }
@@ -231,7 +228,7 @@ pub proof fn lost_finishes_add_no_failures(
   fps: FrameRate,
 ) {
   require 0 <= older <= attempts.size
-  require any i in 0..older { attempts[i].passed > section }
+  require any i in 0..older { attempts[i].got_past(section) }
   require every i in 0..older { attempts[i].finishes_in(section, fps).size == 0 }
   claim every i in 0..older { not is_counted(attempts, i, section, fps) }
 }

@@ -14,8 +14,8 @@ spec fn written_in(segment: Segment, id: Str, timing: Timing) -> Str {
   if segment.times.get(id) is some(readings) { reading(readings, timing) } else { "" }
 }
 
-spec fn times_of(run: Run, id: Str, timing: Timing) -> [Time?] {
-  run.segments.map(segment => time_of(written_in(segment, id, timing)))
+spec fn times_of(segments: [Segment], id: Str, timing: Timing) -> [Time?] {
+  segments.map(segment => time_of(written_in(segment, id, timing)))
 }
 
 spec fn offset_of(run: Run) -> Time { time_of(run.offset) else 0 }
@@ -28,12 +28,12 @@ spec fn running_of(entry: Entry) -> Int? {
   ended - started - (time_of(entry.pause) else 0)
 }
 
-// Whether the splits are on the clock that's raced, and the stop is by the real clock.
+// Whether the splits are on the clock that's raced, and the stay is by the real clock.
 spec fn is_read_from(attempt: Attempt, run: Run, entry: Entry, timing: Timing) -> Bool {
-  attempts.are_totals_of(attempt.splits, times_of(run, entry.id, timing))
+  attempts.are_totals_of(attempt.splits, times_of(run.segments, entry.id, timing))
     and Time(attempt.offset) == offset_of(run)
-    and is_passed_in(attempt.passed, run, entry.id, timing)
-    and is_stop_in(attempt.stop, run, entry, attempt.splits.size)
+    and is_passed_in(attempt.splits.size, run, entry.id, timing)
+    and is_stay_in(attempt.stay, run, entry, attempt.splits.size)
 }
 
 // Whether the attempt's last time, real or on the clock that's raced, ends that many sections.
@@ -47,26 +47,26 @@ spec fn has_time(segment: Segment, id: Str, timing: Timing) -> Bool {
   written_in(segment, id, :real).size > 0 or written_in(segment, id, timing).size > 0
 }
 
-// A stop comes after all the splits, so no attempt both finishes and fails a section. The file has
-// to account for every section before it, so that no deleted time is taken for a stay. There's none
-// only if a date or such a time is missing, the run was finished or its last split has no real
-// time.
-spec fn is_stop_in(stop: Stop?, run: Run, entry: Entry, split_count: Int) -> Bool {
-  count = run.segments.size
-  match stop {
-    some(found) => split_count <= found.section < count
+// A stay is in the section after the last real time, and after all the splits, so no attempt both
+// finishes and fails a section. The file has to account for every section before it, so that no
+// deleted time is taken for a stay. There's none only if a date or such a time is missing, the run
+// was finished or its last split has no real time.
+spec fn is_stay_in(stay: Time?, run: Run, entry: Entry, passed: Int) -> Bool {
+  if not 0 <= passed <= run.segments.size { return false }
+  ends_on_real_time = passed == 0 or written_in(run.segments[passed - 1], entry.id, :real).size > 0
+  match stay {
+    some(found) => passed < run.segments.size
+      and ends_on_real_time
       and entry.real_time.size == 0
-      and (every i in 0..found.section { run.segments[i].times.has(entry.id) })
+      and (every i in 0..passed { run.segments[i].times.has(entry.id) })
       and running_of(entry) is some(running)
-      and attempts.is_stop_of(found, times_of(run, entry.id, :real), offset_of(run), running)
+      and found
+        == attempts.stay_of(times_of(run.segments, entry.id, :real), offset_of(run), running)
     none => running_of(entry) is none
-      or count == 0
+      or passed == run.segments.size
       or entry.real_time.size > 0
       or has_deleted_time(run, entry.id)
-      or written_in(run.segments[count - 1], entry.id, :real).size > 0
-      or split_count > 0 and every i in split_count - 1..count {
-        written_in(run.segments[i], entry.id, :real).size == 0
-      }
+      or not ends_on_real_time
   }
 }
 
