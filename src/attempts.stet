@@ -1,4 +1,8 @@
 // Turns whole attempts at a run, timed by a clock, into tries at each of its sections.
+//
+// An attempt fails a section if the file shows how long it stayed there (livesplit.read_attempt),
+// that's long enough to be a try (`Attempt.failure`), and a finish would have counted too
+// (`where_failures_count`).
 part proofs/attempts
 
 import ./clock { FrameRate, Time, nearest_frame, rounded }
@@ -134,7 +138,23 @@ fn count_tries(
     result.name == name and has_tries_of(result, index, attempts, fps)
   }
 
-  var finishes = List<FinishTime>(), failures = List<Frames>()
+  finishes = gather_finishes(name, index, attempts, fps, edit total_frames)
+  failures = gather_failures(name, index, attempts, finishes, fps, edit total_frames)
+  Section { name, finishes, failures }
+}
+
+fn gather_finishes(
+  name: Str,
+  index: Size,
+  attempts: [Attempt],
+  fps: FrameRate,
+  edit total_frames: Frames,
+) -> List<FinishTime> {
+  claim if succeeds {
+    result == attempts.flat_map(attempt => attempt.finishes_in(index, fps))
+  }
+
+  var finishes = List<FinishTime>()
   for done, attempt in attempts {
     invariant finishes == attempts[..done].flat_map(each => each.finishes_in(index, fps))
 
@@ -143,26 +163,63 @@ fn count_tries(
     finishes.push(FinishTime(frames))
   }
 
-  // A failure only counts where a finish would have, or the section would look deadly. The nearest
-  // earlier attempt that passed it shows that, and until there is one, the first that did.
-  var is_timed = attempts.find_where(each => each.passed() > index) is not some(first)
-    or attempts[first].finish(index, fps) is not none
+  finishes
+}
+
+fn gather_failures(
+  name: Str,
+  index: Size,
+  attempts: [Attempt],
+  finishes: [FinishTime],
+  fps: FrameRate,
+  edit total_frames: Frames,
+) -> List<Frames> {
+  claim if succeeds {
+    result == counted_stays(attempts, attempts.size, index, fps).map(stay => capped(stay, finishes))
+  }
+
+  counts = where_failures_count(index, attempts, fps)
   slowest = finishes.max()
+  var failures = List<Frames>()
   for done, attempt in attempts {
-    invariant is_timed == is_counted(attempts, done, index, fps)
     invariant failures
       == counted_stays(attempts, done, index, fps).map(stay => capped(stay, finishes))
 
-    if is_timed and attempt.failure(index, fps) is some(stay) {
-      frames = if slowest is some(cap) { min(stay, cap) } else { stay }  // Timers get left running.
+    if counts[done] and attempt.failure(index, fps) is some(stay) {
+      frames = cap_stay(stay, slowest)
       add_up(edit total_frames, frames, name, attempt)
       failures.push(Frames(frames))
     }
-
-    if attempt.passed() > index { is_timed = attempt.finish(index, fps) is not none }
   }
 
-  Section { name, finishes, failures }
+  failures
+}
+
+// Returns, for each attempt, whether a failure of this section would count. It only does where a
+// finish would have, or the section would look deadly. The nearest earlier attempt that passed it
+// shows that, and until there is one, the first that did.
+fn where_failures_count(section: Size, attempts: [Attempt], fps: FrameRate) -> List<Bool> {
+  claim result.size == attempts.size
+  claim every at, counts in result { counts == is_counted(attempts, at, section, fps) }
+
+  var nearest_finished = attempts.find_where(each => each.passed() > section) is not some(first)
+    or attempts[first].finish(section, fps) is not none
+  var counts = List<Bool>()
+  for done, attempt in attempts {
+    invariant nearest_finished == is_counted(attempts, done, section, fps)
+    invariant counts.size == done
+      and every at, each in counts { each == is_counted(attempts, at, section, fps) }
+
+    counts.push(nearest_finished)
+    if attempt.passed() > section { nearest_finished = attempt.finish(section, fps) is not none }
+  }
+
+  counts
+}
+
+// Timers get left running, so no failure is taken to last longer than the slowest finish.
+fn cap_stay(stay: i128, slowest_finish: FinishTime?) -> i128 {
+  if slowest_finish is some(cap) { min(stay, cap) } else { stay }
 }
 
 // As in a plain file, all the frames have to fit in an Int, so that no later sum can overflow.
