@@ -101,11 +101,9 @@ fn read_attempt(run: Run, entry: Entry, offset: Offset, timing: Timing) -> Attem
   proved require Time(offset) == offset_of(run)
   claim if succeeds { is_read_from(result, run, entry, timing) }
 
-  passed = run.segments[..count_passed(run, entry.id, timing)]
-  splits = attempts.running_totals(read_times(passed, entry.id, timing))
-  is_finished = passed.size == run.segments.size or not entry.real_time.is_empty()
-  stay = if is_finished { none } else { read_stay(passed, entry, offset) }
-  Attempt { id: entry.id, offset, splits, stay }
+  passed = count_passed(run, entry.id, timing)
+  splits = attempts.running_totals(read_times(run.segments[..passed], entry.id, timing))
+  Attempt { id: entry.id, offset, splits, stay: read_stay(run, entry, offset, passed) }
 }
 
 // An attempt passed every section up to its last time, whether real or on the clock that's raced.
@@ -120,11 +118,30 @@ fn count_passed(run: Run, id: Str, timing: Timing) -> Size {
 }
 
 // A reset is only dated by the real clock, so it goes by the real times, whichever clock is raced.
-fn read_stay(passed: [Segment], entry: Entry, offset: Offset) -> Time? {
-  if lacks_last_real_time(passed, entry.id) or has_time_deleted(passed, entry.id) { return none }
+fn read_stay(run: Run, entry: Entry, offset: Offset, passed: Size) -> Time? {
+  proved require Time(offset) == offset_of(run), passed <= run.segments.size
+  proved require every i in passed..run.segments.size {
+    written_in(run.segments[i], entry.id, :real).size == 0
+  }
+
+  claim if succeeds { is_stay_in(result, run, entry, passed) }
+
+  segments = run.segments[..passed]
+  if is_finished(run, entry, passed)
+      or lacks_last_real_time(segments, entry.id)
+      or has_time_deleted(segments, entry.id) {
+    return none
+  }
 
   running = try time_running(entry)
-  attempts.stay_after(read_times(passed, entry.id, :real), offset, running)
+  real_times = read_times(segments, entry.id, :real)
+  proof attempts.later_gaps_change_no_stay(times_of(run.segments, entry.id, :real), real_times)
+  attempts.stay_after(real_times, offset, running)
+}
+
+// An attempt has a time of its own if it finished, even if its last split has since been deleted.
+fn is_finished(run: Run, entry: Entry, passed: Size) -> Bool {
+  passed == run.segments.size or not entry.real_time.is_empty()
 }
 
 // If the last split has only a game time, the file doesn't say when the stay began.

@@ -53,10 +53,6 @@ data Input {
   summary: Text = "",
 }
 
-fn Input.goal_in_play(self) -> Goal {
-  Goal { target: @head_start.in_play(@target), restart_delay: @restart_delay }
-}
-
 fn read_input(options: Options) -> Input {
   claim before livesplit.history(_, _, raced, _) { (raced == :game) == options.game_time }
   claim before livesplit.personal_best(_, raced, _) { (raced == :game) == options.game_time }
@@ -89,9 +85,9 @@ fn advise(input: Input, fps: FrameRate) -> (Text, u8) {
   }
 
   // The plan and the suggestion that are put into words are the proved ones, for this route.
-  spec goal = input.goal_in_play()
   claim before report.cutoffs(shown, plan, on_timer, _) {
-    shown == sections
+    last planner.best_plan(_, goal) returned _
+      and shown == sections
       and on_timer.size == plan.cutoffs.size
       and (every i, cutoff in on_timer { i128(cutoff) == ahead + plan.cutoffs[i] })
       and ahead + goal.target == i128(input.target)
@@ -105,11 +101,16 @@ fn advise(input: Input, fps: FrameRate) -> (Text, u8) {
   }
 
   claim before report.where_to_practice(suggestion, _) {
-    last report.cutoffs(_, plan, _, _) returned _
+    last planner.best_plan(_, goal) returned _
+      and last report.cutoffs(_, plan, _, _) returned _
       and if curves.are_right() { practice.is_most_helpful(suggestion, sections, goal, plan) }
   }
 
-  play_goal = input.goal_in_play()
+  play_goal = Goal {
+    target: input.head_start.in_play(input.target),
+    restart_delay: input.restart_delay,
+  }
+
   plan = planner.best_plan(input.sections, play_goal) catch reason {
     shortfall = input.head_start.shortfall(reason, input.target)
     return (report.unbeatable(shortfall, input.target), exit_unbeatable)

@@ -30,6 +30,15 @@ pub spec fn stay_of(times: [Time?], offset: Int, running: Int) -> Int {
   offset + running - last_checkpoint(times, offset)
 }
 
+// The sections that an attempt never reached make no difference to its stay.
+pub proof fn later_gaps_change_no_stay(times: [Time?], passed: [Time?]) {
+  require passed.size <= times.size, passed == times[..passed.size]
+  require every i in passed.size..times.size { times[i] is none }
+  claim every offset: Int {
+    last_checkpoint(passed, offset) == last_checkpoint(times, offset)
+  }
+}
+
 spec fn Attempt.total_before(self, section: Int) -> Time? {
   if section == 0 {
     @unplayed()
