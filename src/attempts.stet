@@ -8,6 +8,7 @@ part proofs/attempts
 import ./clock { FrameRate, Time, nearest_frame, rounded }
 import ./offsets { Offset }
 import ./route { FinishTime, Frames, Section }
+import ./section_names { Name }
 
 pub data Attempt {
   id: Text,
@@ -84,7 +85,7 @@ pub TooManyFrames is Shown {
   }
 }
 
-pub fn sections(names: [Text], attempts: [Attempt], fps: FrameRate) -> List<Section> {
+pub fn sections(names: [Name], attempts: [Attempt], fps: FrameRate) -> List<Section> {
   claim if succeeds { are_tries_of(result, names, attempts, fps) }
 
   // After one whole run, no section can be called never finished.
@@ -128,7 +129,7 @@ fn takes_no_time(section: Size, attempts: [Attempt], fps: FrameRate) -> Bool {
 }
 
 fn count_tries(
-  name: Str,
+  name: Name,
   index: Size,
   attempts: [Attempt],
   fps: FrameRate,

@@ -8,7 +8,7 @@ fn attempt(times_in_ms: [Int?], stopped_after: Time? = none, offset: Offset = 0)
 }
 
 fn finishes(times_in_ms: [Int?], fps: FrameRate) -> List<List<FinishTime>> {
-  names = times_in_ms.map(_ => Text("S"))
+  names = times_in_ms.map(_ => Name("S"))
   sections(names, [attempt(times_in_ms)], fps).map(section => section.finishes)
 }
 

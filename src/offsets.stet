@@ -3,6 +3,7 @@
 // the two is here.
 import ./clock { FrameRate, Time }
 import ./route { Frames, Section, Unbeatable }
+import ./section_names { Name }
 
 // What the timer shows as an attempt starts, exactly as a LiveSplit file gives it.
 pub type Offset = distinct Time
@@ -34,7 +35,7 @@ pub fn HeadStart.in_play(self, target: TimerFrames) -> Frames {
 pub fn HeadStart.on_timer(self, play: Frames) -> TimerFrames { TimerFrames(i128(Int(self)) + play) }
 
 // Why a target can't be beaten, as the timer shows it.
-pub type Shortfall = never_finished(section: Text) | tie | too_slow(sum_of_best: TimerFrames)
+pub type Shortfall = never_finished(section: Name) | tie | too_slow(sum_of_best: TimerFrames)
 
 pub fn HeadStart.shortfall(self, reason: Unbeatable, target: TimerFrames) -> Shortfall {
   match reason {

@@ -9,12 +9,13 @@ import ./exact { Exact, Fraction, Positive, Whole }
 import ./outlooks { Outlook }
 import ./planner { Average, Goal, Plan }
 import ./route { FinishTime, Frames, Section }
+import ./section_names { Name }
 import ./strategies { Strategy, Totals, played, run_count, wins }
 
 // After practice, one try in this many is replaced by the section's best time.
 pub const one_in = 10
 
-pub data Suggestion { section: Text, expected_frames: Fraction }
+pub data Suggestion { section: Name, expected_frames: Fraction }
 
 pub spec fn is_for(plan: Plan, sections: [Section], target: Int) -> Bool {
   route.is_best_run(sections, plan.bests)

@@ -1,6 +1,5 @@
 // Words the advice. No frames are rounded before this module, and nothing here is a decision.
 import big { Integer }
-import printf
 import unicode
 import ./clock { FrameRate, Rate, Timing }
 import ./exact { Exact, Fraction, Whole }
@@ -44,14 +43,13 @@ pub fn cutoffs(sections: [Section], plan: Plan, on_timer: [TimerFrames], fps: Fr
 
 pub fn where_to_practice(suggestion: Suggestion?, fps: FrameRate) -> Text {
   best = suggestion else return "Practice: no section would save any time.\n"
-  name = printf.replace_control_chars(best.section)
-  "Practice: {name}. If 1 try in {practice.one_in} there became your best time,\n"
+  "Practice: {best.section}. If 1 try in {practice.one_in} there became your best time,\n"
     + "expected play would fall to {play_time(best.expected_frames, fps)}.\n"
 }
 
 pub fn unbeatable(shortfall: Shortfall, target: TimerFrames) -> Text {
   why = match shortfall {
-    :never_finished(name) => "{printf.replace_control_chars(name)} has never been finished"
+    :never_finished(name) => "{name} has never been finished"
     :tie => "the best times only tie it"
     :too_slow(sum) => "the best times add up to {sum}"
   }

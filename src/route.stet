@@ -1,12 +1,13 @@
 // The sections of a run as they went in practice, and whether they can beat a target.
 import ./exact { Whole }
+import ./section_names { Name }
 
 pub type Frames = Int where it >= 0, "can't be negative"
 pub type FinishTime = Int where it >= 1
 
 // Every recorded try at a section is taken to be equally likely.
 pub data Section {
-  name: Text,
+  name: Name,
   finishes: List<FinishTime>,
   failures: List<Frames> = [],  // how long each failed try lasted
 }
@@ -20,7 +21,7 @@ pub fn Section.losses(self, best: FinishTime) -> List<Whole> {
   @finishes.map(time => Whole(time - best))
 }
 
-pub type Unbeatable = never_finished(section: Text) | too_slow(sum_of_best: Int)
+pub type Unbeatable = never_finished(section: Name) | too_slow(sum_of_best: Int)
 
 // Whether `times` has one recorded finish from each section.
 pub spec fn is_possible_run(sections: [Section], times: [FinishTime]) -> Bool {

@@ -3,7 +3,7 @@
 import scan
 import system
 import ./clock { Timing }
-import ./times_file
+import ./section_names { Name }
 import ./xml_reader { Reader }
 
 pub data Run { offset: Text = "", entries: List<Entry> = [], segments: List<Segment> = [] }
@@ -18,7 +18,7 @@ pub data Entry {
 }
 
 pub data Segment {
-  name: Text,  // with its position, as in `2. Mines`
+  name: Name,  // with its position, as in `2. Mines`
   personal_best: Readings,
   times: Map<Text, Readings>,  // by the id of their attempt
 }
@@ -131,7 +131,7 @@ fn read_segment(edit reader: Reader, position: Int) -> Segment {
     }
   }
 
-  section = "{position}. {times_file.shown_name(name)}"
+  section = "{position}. {section_names.clean(name)}"
   if repeated_id is some(id) { fail Invalid.repeated_time(section, id) }
   Segment { name: section, personal_best, times }
 }

@@ -1,3 +1,5 @@
+import ./times_file
+
 fn with_segment(inside: Str) -> Text {
   "<Run><Segments><Segment>{inside}</Segment></Segments></Run>"
 }

@@ -1,7 +1,6 @@
 // Reads a player's practice times. Each section has a line, such as `Forest: 1200 1260 x400`.
-import printf
-import unicode
 import ./route { FinishTime, Frames, Section }
+import ./section_names
 
 pub type Problem =
   | no_name
@@ -39,14 +38,15 @@ fn Problem.message(self) -> LogLine {
 pub fn parse(text: Str) -> List<Section> {
   var sections = List<Section>(), names = Set<Text>(), total_frames = 0
   for index, written in text.lines() {
-    (_, line) = unicode.split_prefix_where(written, is_unseen)
+    // A byte-order mark can begin any line, once files have been joined.
+    line = section_names.skip_unseen(written)
     if line.is_empty() or line.starts_with("#") { continue }
     section = parse_section(line, edit total_frames) catch problem {
       fail Invalid.at_line(index + 1, problem)
     }
 
-    if not names.add(without(section.name, unicode.is_default_ignorable)) {
-      is_garbled = section.name.contains("\u{fffd}")
+    if not names.add(section_names.as_seen(section.name)) {
+      is_garbled = section_names.is_garbled(section.name)
       fail Invalid.at_line(index + 1, if is_garbled { :garbled_name } else { :repeated_name })
     }
 
@@ -56,9 +56,6 @@ pub fn parse(text: Str) -> List<Section> {
   if sections.is_empty() { fail Invalid.no_sections }
   sections
 }
-
-// This includes a byte-order mark, which can begin any line once files have been joined.
-fn is_unseen(char: Char) -> Bool { char.is_space() or unicode.is_default_ignorable(char) }
 
 // The whole file's frames have to fit in an Int, so that no later sum of them can overflow.
 fn parse_section(line: Str, edit total_frames: Int) -> Section {
@@ -71,7 +68,7 @@ fn parse_section(line: Str, edit total_frames: Int) -> Section {
 
   if tries.is_blank() { fail Problem.no_tries }
 
-  var section = Section { name: shown_name(name), finishes: [] }
+  var section = Section { name: section_names.clean(name), finishes: [] }
   for word in tries.words() {
     frames = parse_frames(word)
     total_frames = total_frames.checked_add(frames) else fail Problem.too_many_frames
@@ -83,17 +80,6 @@ fn parse_section(line: Str, edit total_frames: Int) -> Section {
   }
 
   section
-}
-
-// A table leaves out direction marks, so the rest of the advice has to as well.
-pub fn shown_name(written: Str) -> Text {
-  (_, seen) = unicode.split_prefix_where(written, is_unseen)
-  name = without(seen, char => char is '\u{200e}' | '\u{200f}' | '\u{61c}')
-  printf.replace_control_chars(name)
-}
-
-fn without(name: Str, is_left_out: fn(Char) -> Bool) -> Text {
-  unicode.trim(unicode.split_where(name, is_left_out).join(""))
 }
 
 fn parse_frames(word: Str) -> Frames {

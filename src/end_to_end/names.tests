@@ -1,7 +1,7 @@
 // How sections' names are shown, and told apart.
 import unicode
 import server/scenarios { CommandResult, run_command }
-import ./helpers { refusal, run_livesplit, run_plain, with_tool }
+import ./helpers { refusal, run_livesplit, run_plain, unbeatable, with_tool }
 import ./samples { odd_names }
 
 fn as_seen(text: Str) -> Text {
@@ -26,6 +26,18 @@ test "a name in the advice can't send escapes to the terminal" with scenarios {
     result = run_command("- --target 3 --restart 0", input: "A\u{1b}[2J: 1 2")
     expect result.exit_code == 0 and not result.stdout.has(0x1b)
     expect result.stdout.count("A\u{fffd}[2J") == 2  // in the table, and as the one to practice
+  })
+}
+
+test "the name of a section that was never finished can't send escapes" with scenarios {
+  with_tool(() => {
+    expect run_plain("A\u{1b}[2J: x1", "--target 3 --restart 0")
+      == unbeatable("3: A\u{fffd}[2J has never been finished")
+
+    // XML can't hold an ESC, but U+009B starts an escape too.
+    file = "<Run><Segments><Segment><Name>A&#x9b;2J</Name></Segment></Segments></Run>"
+    expect run_livesplit(file, "--target 3 --restart 0").stdout
+      .ends_with(unbeatable("3: 1. A\u{fffd}2J has never been finished").stdout)
   })
 }
 

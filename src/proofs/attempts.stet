@@ -128,7 +128,7 @@ spec fn kept_of(count: Int, attempts: [Attempt], fps: FrameRate) -> [Int] {
 
 spec fn are_tries_of(
   sections: [Section],
-  names: [Text],
+  names: [Name],
   attempts: [Attempt],
   fps: FrameRate,
 ) -> Bool {
@@ -168,7 +168,7 @@ pub proof fn repeating_never_wins(
   attempt: Attempt,
   times: [Time?],
   fps: FrameRate,
-  names: [Text],
+  names: [Name],
   sections: [Section],
 ) {
   require are_totals_of(attempt.splits, times), 0 < names.size == times.size
