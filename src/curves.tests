@@ -1,9 +1,9 @@
 import big { Nat }
+import ./curve_changes { Change, Changes, Delay, Delays, Time, curve_after, distribution_after }
 
-type Time = Int where 0 <= it < 700
-type Offsets = List<Time> where it.size <= 3
-type Change = zero_after(Time) | average_ahead(Offsets, extra: Whole, divisor: Positive)
-type Changes = List<Change> where it.size <= 5
+// The formulas take several times as long to work out for each item, so these lists are shorter.
+type FewChanges = Changes where it.size <= 5
+type FewDelays = Delays where it.size <= 4
 
 spec fn formula_after(start: Int, changes: [Change]) -> Formula {
   latest = changes.last() else return :constant(start)
@@ -15,7 +15,7 @@ spec fn formula_after(start: Int, changes: [Change]) -> Formula {
 }
 
 // The formula's top and bottom, in code that a test can run.
-fn plain_value(start: Whole, changes: Changes, time: u32) -> (Nat, Nat) {
+fn plain_value(start: Whole, changes: FewChanges, time: u32) -> (Nat, Nat) {
   spec formula = formula_after(start, changes)
   tested claim result.0.value() == formula.top(time) and result.1.value() == formula.bottom()
 
@@ -36,25 +36,12 @@ fn evaluate(start: Whole, changes: [Change], time: Int) -> (Nat, Nat) {
   }
 }
 
-fn curve_after(start: Whole, changes: [Change]) -> Curve {
-  var curve = Curve.constant(start)
-  for change in changes {
-    match change {
-      :zero_after(last) => curve.zero_after(last)
-      :average_ahead(offsets, extra, divisor) =>
-        curve.average_ahead(offsets.map(offset => Whole(offset)), extra, divisor)
-    }
-  }
-
-  curve
-}
-
 fn Fraction.is_over(self, top: Nat, bottom: Nat) -> Bool {
   @numerator.mul(bottom) == top.mul(@denominator)
 }
 
 // If Go and the formulas disagreed, `are_right` would be false, and claims under it would be empty.
-test "Go gives the values that the proofs assume" (start: Whole, changes: Changes, time: Time) {
+test "Go gives the values that the proofs assume" (start: Whole, changes: FewChanges, time: Time) {
   var times: List<Int> = [0, time]
   for change in changes {
     if change is :zero_after(last) { times.extend([last, last + 1]) }
@@ -67,15 +54,12 @@ test "Go gives the values that the proofs assume" (start: Whole, changes: Change
   }
 }
 
-data Delay { offsets: Offsets, divisor: Positive, last: Time }
-type Delays = List<Delay> where it.size <= 4
-
 spec fn outcomes_after(delays: [Delay]) -> Outcomes {
   latest = delays.last() else return Outcomes { times: [0], out_of: 1 }
   outcomes_after(delays[..delays.size - 1]).delayed(latest.offsets, latest.divisor, latest.last)
 }
 
-fn plain_outcomes(delays: Delays) -> (List<Int>, Nat) {
+fn plain_outcomes(delays: FewDelays) -> (List<Int>, Nat) {
   spec outcomes = outcomes_after(delays)
   tested claim result.0 == outcomes.times and result.1.value() == outcomes.out_of
 
@@ -90,15 +74,11 @@ fn plain_outcomes(delays: Delays) -> (List<Int>, Nat) {
 }
 
 test "Go gives the weights that the proofs assume" (
-  delays: Delays,
+  delays: FewDelays,
   start: Whole,
-  changes: Changes,
+  changes: FewChanges,
 ) {
-  var chances = Distribution.always_zero()
-  for delay in delays {
-    chances.delay(delay.offsets.map(offset => Whole(offset)), delay.divisor, delay.last)
-  }
-
+  chances = distribution_after(delays)
   (times, out_of) = plain_outcomes(delays)
   expect chances.total().is_over(Nat.from_u64(u64(times.size)), out_of)
 

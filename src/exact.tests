@@ -1,3 +1,5 @@
+import ./curve_changes { Change, Changes, Delay, Delays, curve_after, distribution_after, horizon }
+
 type Small = Int where 1 <= it <= 1000
 
 test "fractions follow the rules from school" (a: Small, b: Small, c: Small, d: Small) {
@@ -22,26 +24,14 @@ test "a wrong answer about fractions wouldn't pass its check" {
   expect not is_comparison(true, half, half) and not is_comparison(false, third, half)
 }
 
-// No change below reaches past the horizon, so a curve is constant from there on.
-const horizon = 700
-
-type Time = Int where 0 <= it < horizon
-type Offsets = List<Time> where it.size <= 4
-type Change = zero_after(Time) | average_ahead(Offsets, extra: Whole, divisor: Positive)
-type Changes = List<Change> where it.size <= 8
-
-test "a curve agrees with a list of its values" (start: Whole, changes: Changes) {
-  var curve = Curve.constant(start)
+test "a curve agrees with a list of its values" (start: Whole, drawn: Changes) {
+  changes = [Change.zero_after(horizon - 1)] + drawn
   var numerators = List.filled(horizon + 1, Nat.from_u64(u64(start)))
   var denominator = Nat.from_u64(1)
-  for change in [Change.zero_after(horizon - 1)] + changes {
+  for change in changes {
     match change {
-      :zero_after(last) => {
-        curve.zero_after(last)
-        for time in last + 1..=horizon { numerators[time] = Nat.zero() }
-      }
+      :zero_after(last) => for time in last + 1..=horizon { numerators[time] = Nat.zero() }
       :average_ahead(offsets, extra, divisor) => {
-        curve.average_ahead(offsets.map(offset => Whole(offset)), extra, divisor)
         for time in 0..=horizon {
           var sum = Nat.from_u64(u64(extra)).mul(denominator)
           for offset in offsets { sum = sum.add(numerators[min(time + offset, horizon)]) }
@@ -53,6 +43,7 @@ test "a curve agrees with a list of its values" (start: Whole, changes: Changes)
     }
   }
 
+  curve = curve_after(start, changes)
   for time, numerator in numerators {
     // A curve never rises, so the two ends of a level stretch settle the rest of it.
     if 0 < time < horizon and numerators[time - 1] == numerators[time + 1] { continue }
@@ -87,22 +78,18 @@ test "a duplicate doesn't follow its original" {
   expect twin.at(9) == Exact.ratio(1, 1) and twin.at(10) == Exact.ratio(0, 1)
 }
 
-data Delay { offsets: Offsets, divisor: Positive, last: Time }
-type Delays = List<Delay> where it.size <= 5
-
 // Goes forward through the delays before `meeting`, and backward through the others.
 fn chance_to_get_through(delays: [Delay], meeting: Int) -> Fraction {
-  var arrivals = Distribution.always_zero(), onward = Curve.constant(1)
-  for delay in delays[..meeting] {
-    arrivals.delay(delay.offsets.map(offset => Whole(offset)), delay.divisor, delay.last)
-  }
+  arrivals = distribution_after(delays[..meeting])
+  expect arrivals.total() == arrivals.weigh(curve_after(1, []))
 
-  expect arrivals.total() == arrivals.weigh(onward)
+  var backward = List<Change>()
   for delay in reverse delays[meeting..] {
-    onward.zero_after(delay.last)
-    onward.average_ahead(delay.offsets.map(offset => Whole(offset)), 0, delay.divisor)
+    backward.push(:zero_after(delay.last))
+    backward.push(:average_ahead(delay.offsets, 0, delay.divisor))
   }
 
+  onward = curve_after(1, backward)
   if meeting == 0 { onward.at(0) } else { arrivals.weigh(onward) }
 }
 
