@@ -130,7 +130,7 @@ A check that fails stops the program with exit code 101, before any advice is pr
 ## What's only tested
 - Go's curves and distributions, against plain versions of the definitions that the proofs use, and that calls to Go return.
 - Reading the times and the options, and the exit codes.
-- Reading a LiveSplit file's XML, times and dates, and that a bad game time is ignored without `--game-time`. On each clock, test/livesplit.py compares 300 drawn files with a separate exact model, records 100 histories on two timers, and times one of 5,000 attempts. test/malformed_xml.py checks 1,000 damaged ones against Python's XML parser.
+- Reading a LiveSplit file's XML, times and dates, and that a bad game time is ignored without `--game-time`. On each clock, test/odd_histories.py compares 300 drawn files with a separate exact model, test/later_timer.py records 100 histories on two timers, and test/long_history.py times one of 5,000 attempts. test/malformed_xml.py checks 1,000 damaged ones against Python's XML parser.
 - Printing the advice, which includes adding the `Offset` to the cutoffs and the sum of best, the Timer and Behind best columns, the hours, the number of attempts, the rounding of each, and a LiveSplit file's first line, with its counts and its clock.
 - That of sections where practice helps equally, the earliest is named.
 - That running time keeps in step with the number of tries and their spread (test/growth.py). It grows faster with the number of sections.

@@ -5,13 +5,14 @@ The route is far too long to search, so this checks the condition for being opti
 costs what it does under the printed cutoffs, the best possible attempt saves exactly the restart
 delay. All the arithmetic is exact.
 """
-import math
 import os
 import random
 import re
 import subprocess
 from collections import Counter
 from fractions import Fraction
+
+from support.printing import nearest, timer
 
 RESTART, SPARE, FPS = 600, 6000, "50.007"
 
@@ -72,10 +73,6 @@ def after_practice(i):
     return sections[:i] + [practiced] + sections[i + 1 :]
 
 
-def nearest(number):
-    return math.floor(number + Fraction(1, 2))
-
-
 def decimal(number, places):
     whole, part = divmod(nearest(number * 10**places), 10**places)
     return f"{whole}.{part:0{places}}"
@@ -83,13 +80,6 @@ def decimal(number, places):
 
 def play_time(frames):
     return f"{decimal(frames / Fraction(FPS) / 3600, 2)} hours ({decimal(frames, 1)} frames)"
-
-
-def timer(frames):
-    ms = nearest(1000 * frames / Fraction(FPS))
-    hours, minutes = divmod(ms // 60_000, 60)
-    start = f"{hours}:{minutes:02}" if hours else f"{minutes}"
-    return f"{start}:{ms // 1000 % 60:02}.{ms % 1000:03}"
 
 
 times = "".join(
@@ -107,9 +97,9 @@ rows = []
 for i, allowance in enumerate(allowances):
     name = f"S{i} (finish)" if i == len(sections) - 1 else f"S{i}"
     cutoff = sum(bests[: i + 1]) + allowance
-    rows.append(f"{name} {cutoff} {timer(cutoff)} +{allowance}")
+    rows.append(f"{name} {cutoff} {timer(cutoff, FPS)} +{allowance}")
 
-assert timer(target - 1).count(":") == 2, "the route is too short to show hours"
+assert timer(target - 1, FPS).count(":") == 2, "the route is too short to show hours"
 practiced_frames, leader = min(
     (play(after_practice(i), allowances)[0], i) for i in range(len(sections))
 )
