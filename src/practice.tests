@@ -75,7 +75,6 @@ test "no section helps more on a long route with many frames to spare" {
   expect winners.size == 8
 }
 
-// This is the open question at the top of NOTES.md.
 test "practice is judged under the printed cutoffs, though new ones can favor another section" {
   sections = [
     Section { name: "Cave", finishes: [2, 5] },

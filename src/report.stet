@@ -1,4 +1,5 @@
-// Words the advice. No frames are rounded before this module, and nothing here is a decision.
+// Words the advice, and rounds its figures to the digits that are shown. Nothing here is a
+// decision.
 import big { Integer }
 import unicode
 import ./clock { FrameRate, Rate, Timing }

@@ -115,6 +115,7 @@ spec fn is_instant(section: Int, attempts: [Attempt], fps: FrameRate) -> Bool {
 spec fn with_play(count: Int, attempts: [Attempt], fps: FrameRate) -> [Int] {
   claim every index in result { 0 <= index < count and not is_instant(index, attempts, fps) }
   claim result.size > 0 or every index in 0..count { is_instant(index, attempts, fps) }
+  claim result == range_list(0, count) or any index in 0..count { is_instant(index, attempts, fps) }
 
   if count <= 0 { return [] }
   earlier = with_play(count - 1, attempts, fps)
@@ -138,28 +139,29 @@ spec fn are_tries_of(
   }
 }
 
+// The two rules below follow from this. Sections that are left out took 0 frames, so the finishes
+// in the others still add up to the attempt's total after `count` sections.
+proof fn kept_add_up(attempt: Attempt, times: [Time?], fps: FrameRate, run: [Int], count: Int) {
+  spec kept = with_play(count, [attempt], fps)
+
+  require are_totals_of(attempt.splits, times), 0 < count <= times.size, run.size == kept.size
+  require every i, frames in run { attempt.finishes_in(kept[i], fps) == [frames] }
+
+  decreases count
+
+  claim rounded(attempt.unplayed(), fps) + run.sum() == rounded(total_of(times[..count]), fps)
+
+  spec earlier = run[..with_play(count - 1, [attempt], fps).size]
+  if count > 1 { kept_add_up(attempt, times, fps, earlier, count - 1) }
+}
+
 // An attempt's finishes, if all are counted, and its rounded offset add up to its own rounded time.
 pub proof fn finishes_add_up(attempt: Attempt, times: [Time?], fps: FrameRate, finishes: [Int]) {
   require are_totals_of(attempt.splits, times), 0 < finishes.size == times.size
   require every i, frames in finishes { attempt.finishes_in(i, fps) == [frames] }
   claim rounded(attempt.unplayed(), fps) + finishes.sum() == rounded(total_of(times), fps)
 
-  add_up_so_far(attempt, times, fps, finishes, times.size)
-}
-
-proof fn add_up_so_far(
-  attempt: Attempt,
-  times: [Time?],
-  fps: FrameRate,
-  finishes: [Int],
-  count: Int,
-) {
-  require are_totals_of(attempt.splits, times), 0 < count <= finishes.size == times.size
-  require every i, frames in finishes { attempt.finishes_in(i, fps) == [frames] }
-  claim rounded(attempt.unplayed(), fps) + finishes[..count].sum()
-    == rounded(total_of(times[..count]), fps)
-
-  if count > 1 { add_up_so_far(attempt, times, fps, finishes, count - 1) }
+  kept_add_up(attempt, times, fps, finishes, times.size)
 }
 
 // With only one attempt to draw on, no run beats that attempt's time, at any frame rate, even if
@@ -182,20 +184,6 @@ pub proof fn repeating_never_wins(
   } by {
     if route.is_possible_run(sections, run) { kept_add_up(attempt, times, fps, run, times.size) }
   }
-}
-
-proof fn kept_add_up(attempt: Attempt, times: [Time?], fps: FrameRate, run: [Int], count: Int) {
-  spec kept = with_play(count, [attempt], fps)
-
-  require are_totals_of(attempt.splits, times), 0 < count <= times.size, run.size == kept.size
-  require every i, frames in run { attempt.finishes_in(kept[i], fps) == [frames] }
-
-  decreases count
-
-  claim rounded(attempt.unplayed(), fps) + run.sum() == rounded(total_of(times[..count]), fps)
-
-  spec earlier = run[..with_play(count - 1, [attempt], fps).size]
-  if count > 1 { kept_add_up(attempt, times, fps, earlier, count - 1) }
 }
 
 // Time that spans a skipped split is never a finish. Each finish is within a frame of the time that

@@ -14,7 +14,7 @@ proof fn allowed_is_spare(sections: [Section], plan: Plan, target: Int, i: Int) 
   claim 0 <= allowed(plan, i) <= spare_frames(plan, target)
 }
 
-// Whether it's the outlook from the end of section i, before the player decides there.
+// Whether it's the outlook once `done` sections are over, before the player decides there.
 spec fn is_outlook_after(
   chance: Formula,
   play: Formula,
@@ -37,7 +37,7 @@ spec fn is_outlook_after(
     )
 }
 
-// The same, once the player has decided.
+// Whether it's the outlook from the end of section i, once the player has decided there.
 spec fn is_end_of(
   chance: Formula,
   play: Formula,
