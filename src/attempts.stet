@@ -1,6 +1,6 @@
 // Turns whole attempts at a run, timed by a clock, into tries at each of its sections.
 //
-// An attempt fails a section if the file shows how long it stayed there (livesplit.read_attempt),
+// An attempt fails a section if the file shows how long it stayed there (`livesplit.read_stay`),
 // that's long enough to be a try (`Attempt.failure`), and a finish would have counted too
 // (`where_failures_count`).
 part proofs/attempts

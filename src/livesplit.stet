@@ -72,7 +72,13 @@ pub fn history(run: Run, most: Int?, timing: Timing, fps: FrameRate) -> History 
   head_start = offset.head_start(fps) else fail Invalid.offset_too_large
 
   var kept = List<Attempt>()
-  for entry in entries { kept.push(read_attempt(run, entry, offset, timing)) }
+  for done, entry in entries {
+    // This keeps the proof quick.
+    invariant kept.size == done
+      and every i, attempt in kept { is_read_from(attempt, run, entries[i], timing) }
+
+    kept.push(read_attempt(run, entry, offset, timing))
+  }
 
   names = run.segments.map(segment => segment.name)
   sections = attempts.sections(names, kept, fps)
