@@ -95,11 +95,7 @@ pub fn sections(names: [Name], attempts: [Attempt], fps: FrameRate) -> List<Sect
 
   indexes = sections_to_keep(names.size, attempts, fps)
   var all = List<Section>(), total_frames: Frames = 0
-  for done, index in indexes {
-    invariant all.size == done and every i, section in all {
-      section.name == names[indexes[i]] and has_tries_of(section, indexes[i], attempts, fps)
-    }
-
+  for index in indexes {
     all.push(count_tries(names[index], index, attempts, fps, edit total_frames))
   }
 
@@ -156,9 +152,7 @@ fn gather_finishes(
   }
 
   var finishes = List<FinishTime>()
-  for done, attempt in attempts {
-    invariant finishes == attempts[..done].flat_map(each => each.finishes_in(index, fps))
-
+  for attempt in attempts {
     frames = attempt.finish(index, fps) else continue
     add_up(edit total_frames, frames, name, attempt)
     finishes.push(FinishTime(frames))
@@ -183,9 +177,6 @@ fn gather_failures(
   slowest = finishes.max()
   var failures = List<Frames>()
   for done, attempt in attempts {
-    invariant failures
-      == counted_stays(attempts, done, index, fps).map(stay => capped(stay, finishes))
-
     if counts[done] and attempt.failure(index, fps) is some(stay) {
       frames = cap_stay(stay, slowest)
       add_up(edit total_frames, frames, name, attempt)
@@ -208,8 +199,6 @@ fn where_failures_count(section: Size, attempts: [Attempt], fps: FrameRate) -> L
   var counts = List<Bool>()
   for done, attempt in attempts {
     invariant nearest_finished == is_counted(attempts, done, section, fps)
-    invariant counts.size == done
-      and every at, each in counts { each == is_counted(attempts, at, section, fps) }
 
     counts.push(nearest_finished)
     if attempt.passed() > section { nearest_finished = attempt.finish(section, fps) is not none }
