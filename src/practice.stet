@@ -166,6 +166,12 @@ fn flawless_averages(sections: [Section], plan: Plan, target: ProofOnly<Frames>)
     proof if curves.are_right() {
       Outcomes { times, out_of } = so_far.behind
       (chance, play) = (ends[i].chance.formula, ends[i].play.formula)
+
+      // This step keeps the proof quick.
+      prove average.chance.equals(
+        arrivals.outcomes.times.sum(time => chance.top(time)),
+        arrivals.outcomes.out_of * chance.bottom(),
+      )
       share_added(
         through_section,
         earlier,
